@@ -1,0 +1,80 @@
+// What one client knows of the others. This is the only module that can change that.
+import ./geometry { Motion, Tick }
+
+pub type PlayerId = Size
+
+// Where a player said it was. Only that player sets the tick, and others pass the report on as it
+// is, so gossip can't keep a disconnected player alive.
+pub data Report { player: PlayerId, tick: Tick, motion: Motion }
+
+pub type Source = firsthand | secondhand
+
+// `heard` is the tick of the newest report that came straight from the peer.
+pub data Peer { report: Report, heard: Tick? }
+
+pub type Roster {
+  pub readonly owner: PlayerId,
+  pub readonly timeout: Tick,
+  pub readonly now: Tick,
+  pub readonly peers: Map<PlayerId, Peer>,
+}
+  claim every player, peer in @peers {
+    peer.report.player == player
+      and player != @owner
+      and @now - @timeout <= peer.report.tick <= @now
+  }
+  claim every method { never_goes_back(old self, self) }
+
+// The oldest report of this player that the roster may hold from now on.
+spec fn oldest_allowed(roster: Roster, player: PlayerId) -> Int {
+  roster.peers.get(player)?.report.tick else (roster.now - roster.timeout)
+}
+
+// An older position never replaces a newer one, even after the newer one has been forgotten.
+pub spec fn never_goes_back(before: Roster, after: Roster) -> Bool {
+  every player: PlayerId {
+    oldest_allowed(before, player) <= oldest_allowed(after, player)
+  }
+}
+
+pub fn Roster.new(owner: PlayerId, timeout: Tick) -> Roster {
+  Roster { owner, timeout, now: 0, peers: Map() }
+}
+
+pub fn Roster.is_live(self, tick: Tick) -> Bool { @now - @timeout <= tick <= @now }
+
+// Whether the peer itself has been heard from lately, so that it's more than a rumor.
+pub fn Roster.is_confirmed(self, peer: Peer) -> Bool { peer.heard is some(tick) and @is_live(tick) }
+
+pub fn Roster.advance(edit self, now: Tick) {
+  require now >= @now
+  claim @now == now
+
+  // A peer is forgotten only for its silence, wherever it is.
+  claim every player, peer in old @peers {
+    @peers.get(player) == if now - peer.report.tick <= @timeout { peer } else { none }
+  }
+
+  oldest = now - @timeout
+  @peers.retain((_, peer) => peer.report.tick >= oldest)
+  @now = now
+}
+
+pub fn Roster.learn(edit self, report: Report, source: Source) {
+  // A position is only ever replaced by a strictly newer one, and nobody is forgotten.
+  claim every player, before in old @peers {
+    @peers.get(player) is some(after)
+      and (after.report == before.report or after.report.tick > before.report.tick)
+  }
+
+  // Live news of another player is taken in.
+  claim if report.player != @owner and @now - @timeout <= report.tick <= @now {
+    @peers.get(report.player)?.report == report
+      or ((old @peers).get(report.player) is some(held) and held.report.tick >= report.tick)
+  }
+
+  if report.player == @owner or not @is_live(report.tick) { return }
+  edit peer = @peers.get_or_insert(report.player, Peer { report, heard: none })
+  if report.tick > peer.report.tick { peer.report = report }
+  if source is :firsthand { peer.heard = max(peer.heard else 0, report.tick) }
+}
