@@ -1,12 +1,15 @@
 // The rules that each client follows. All that it knows of other players comes from its inbox.
+import arrays
 import ./contacts { Sighting, keeps_watch }
-import ./geometry { Distance, Motion, Point, Tick }
-import ./messages { Envelope, Message }
+import ./geometry { Distance, Motion, Point, Sector, Tick }
+import ./introductions { Asker, names_all_converging }
+import ./messages { Envelope, Greeting, Message }
 import ./roster { Peer, PlayerId, Report, Roster, never_goes_back }
 
 pub data Rules {
   sight: Distance = 100,
-  timeout: Tick = 20,  // How old a peer's newest report may be before the peer is forgotten.
+  lookahead: Tick = 15,  // How long before two peers meet they're introduced.
+  timeout: Tick = 20,    // How old a peer's newest report may be before the peer is forgotten.
 }
 
 pub type Client {
@@ -24,10 +27,8 @@ pub fn Client.new(player: PlayerId, motion: Motion, rules: Rules) -> Client {
   Client { rules, motion, known: Roster(player, rules.timeout) }
 }
 
-// A peer is assumed to have kept its course since its report.
 fn sighting_of(peer: Peer, known: Roster, here: Point) -> Sighting {
-  motion = peer.report.motion.after(known.now - peer.report.tick)
-  Sighting(here, peer.report, motion, known.is_confirmed(peer))
+  Sighting(here, peer.report, peer.report.motion_at(known.now), known.is_confirmed(peer))
 }
 
 spec fn shows_everyone(view: [Sighting], known: Roster, here: Point) -> Bool {
@@ -40,7 +41,11 @@ fn learn_from(edit known: Roster, message: Message) {
   claim every player, _ in old known.peers { known.peers.has(player) }
 
   match message {
-    :greeting(report) | :reply(report) => known.learn(report, :firsthand)
+    :greeting(greeting) => known.learn(greeting.report, :firsthand)
+    :reply(from, introduced) => {
+      known.learn(from, :firsthand)
+      for report in introduced { known.learn(report, :secondhand) }
+    }
   }
 }
 
@@ -62,16 +67,50 @@ fn Client.report(self) -> Report {
   Report { player: @known.owner, tick: @known.now, motion: @motion }
 }
 
+fn Client.greeting(self) -> Frozen<Greeting> {
+  reach = arrays.map(Sector.all, sector => {
+    contacts.find_nearest(@view, sector).map(at => @view[at].squared_distance)
+  })
+
+  Frozen.of(Greeting { report: @report(), contacts: @contacts, reach })
+}
+
 pub fn Client.greet(self) -> List<Envelope> {
   claim result.map(envelope => envelope.to) == @contacts.keys()
 
-  @contacts.keys().map(to => Envelope { to, message: :greeting(@report()) })
+  greeting = @greeting()
+  @contacts.keys().map(to => Envelope { to, message: :greeting(greeting) })
 }
 
-pub fn Client.reply(self, message: Message) -> Envelope? {
-  :greeting(asker) = message else return none
+fn Client.asker(self, greeting: Greeting) -> Asker {
+  Asker { greeting, motion: greeting.report.motion_at(@known.now) }
+}
 
-  // A contact is greeted anyway, so only one who is watching from afar needs a reply.
-  if @contacts.has(asker.player) { return none }
-  Envelope { to: asker.player, message: :reply(@report()) }
+fn Client.reply(self, greeting: Greeting) -> Envelope? {
+  // The neighbor is told of everyone here whose path converges with its own, and whom it lacks.
+  claim match result {
+    some(Envelope { to, message: :reply(_, told) }) =>
+      to == greeting.report.player and @tells_all(greeting, told)
+    some(_) => false
+    none => @tells_all(greeting, [])
+  }
+
+  to = greeting.report.player
+  introduced = introductions.choose(@view, @asker(greeting), @rules.sight, @rules.lookahead)
+
+  // A contact is greeted anyway, but one who is watching from afar needs a sign of life.
+  if introduced.is_empty() and @contacts.has(to) { return none }
+  Envelope { to, message: :reply(@report(), introduced) }
+}
+
+spec fn Client.tells_all(self, greeting: Greeting, told: [Report]) -> Bool {
+  names_all_converging(told, @view, @asker(greeting), @rules.sight, @rules.lookahead)
+}
+
+// What to send because of a message that the last `update` read.
+pub fn Client.answer(self, message: Message) -> List<Envelope> {
+  match message {
+    :greeting(greeting) => if @reply(greeting) is some(reply) { [reply] } else { [] }
+    :reply(_, _) => []
+  }
 }

@@ -9,7 +9,7 @@ fn client_at(player: PlayerId, now: Tick, motion: Motion, inbox: [Message]) -> C
 }
 
 fn word_from(player: PlayerId, tick: Tick, motion: Motion) -> Message {
-  :reply(Report { player, tick, motion })
+  :reply(Report { player, tick, motion }, [])
 }
 
 test "a lone contact is kept at any distance, until it falls silent" {
@@ -35,7 +35,43 @@ test "a lookout replies to a watcher that isn't its own contact" {
   ann = client_at(0, 0, standing(0, 0), [word_from(1, 0, standing(900, 0))])
   greeting = ann.greet()[0].message
   var bob = client_at(1, 1, standing(900, 0), [greeting])
-  expect bob.reply(greeting) is none
+  expect bob.answer(greeting).is_empty()
   bob.update(2, standing(900, 0), [word_from(2, 1, standing(700, 0))])
-  expect bob.reply(greeting)?.to == 0
+  expect bob.answer(greeting).map(envelope => envelope.to) == [0]
+}
+
+// Player 0 stands at the origin and greets player 1, who is to its east and has heard from
+// `others`.
+fn introduced_by_neighbor(others: [Motion]) -> List<PlayerId> {
+  greeting = client_at(0, 0, standing(0, 0), [word_from(1, 0, standing(90, 0))]).greet()[0].message
+  var inbox: List<Message> = [greeting]
+  for at, motion in others { inbox.push(word_from(at + 2, 0, motion)) }
+  [reply] = client_at(1, 0, standing(90, 0), inbox).answer(greeting) else return []
+  :reply(_, introduced) = reply.message else panic("a greeting gets a reply")
+  introduced.map(report => report.player)
+}
+
+fn heading_east(x: Coordinate, speed: Coordinate) -> Motion {
+  Motion { position: Point { x, y: 0 }, velocity: Velocity { east: speed } }
+}
+
+test "a neighbor introduces a player who will be in sight within the lookahead" {
+  expect introduced_by_neighbor([heading_east(175, -5)]) == [2]
+  expect introduced_by_neighbor([heading_east(176, -5)]).is_empty()
+  expect introduced_by_neighbor([heading_east(101, each(0, 5))]).is_empty()
+}
+
+test "a neighbor introduces just the nearest player in an empty sector" {
+  expect introduced_by_neighbor([standing(0, 900), standing(0, 500), standing(0, 700)]) == [3]
+}
+
+test "a player who is both in sight and a better lookout is introduced once" {
+  expect introduced_by_neighbor([standing(50, 0)]) == [2]
+}
+
+test "a late introduction doesn't undo a teleport" {
+  stale = Report { player: 1, tick: 3, motion: standing(5, 0) }
+  gossip = Message.reply(Report { player: 2, tick: 5, motion: standing(0, 5) }, [stale])
+  ann = client_at(0, 6, standing(0, 0), [word_from(1, 4, standing(5000, 0)), gossip])
+  expect ann.known.peers[1].report.motion == standing(5000, 0)
 }

@@ -31,7 +31,7 @@ fn Sighting.is_candidate(self, sector: Sector, only_confirmed: Bool) -> Bool {
 }
 
 // Of several at the same distance, this finds the first.
-fn find_nearest(view: [Sighting], sector: Sector, only_confirmed: Bool) -> Size? {
+pub fn find_nearest(view: [Sighting], sector: Sector, only_confirmed: Bool = false) -> Size? {
   claim if result is some(best) {
     best < view.size and view[best].is_candidate(sector, only_confirmed)
   }
@@ -110,8 +110,10 @@ pub fn choose(view: [Sighting], sight: Distance) -> Set<PlayerId> {
       if peer.sector is some(its) and Int(its) < done { is_covered(chosen, view, peer) }
     }
 
-    if find_nearest(view, sector, false) is some(at) { chosen.add(view[at].report.player) }
-    if find_nearest(view, sector, true) is some(at) { chosen.add(view[at].report.player) }
+    if find_nearest(view, sector) is some(at) { chosen.add(view[at].report.player) }
+    if find_nearest(view, sector, only_confirmed: true) is some(at) {
+      chosen.add(view[at].report.player)
+    }
   }
 
   chosen

@@ -1,8 +1,16 @@
 // What clients say to each other. Any message may be lost, late or out of order.
+import ./geometry { sector_count }
 import ./roster { PlayerId, Report }
 
+// All that a neighbor needs in order to tell whom the sender is missing.
+pub data Greeting {
+  report: Report,
+  contacts: Set<PlayerId>,
+  reach: [Int?; sector_count],  // The squared distance to its lookout in each sector.
+}
+
 pub type Message =
-  | greeting(Report)  // Goes to each contact, at every tick.
-  | reply(Report)
+  | greeting(Frozen<Greeting>)  // Goes to each contact, at every tick.
+  | reply(from: Report, introduced: List<Report>)
 
 pub data Envelope { to: PlayerId, message: Message }

@@ -7,6 +7,9 @@ pub type PlayerId = Size
 // is, so gossip can't keep a disconnected player alive.
 pub data Report { player: PlayerId, tick: Tick, motion: Motion }
 
+// A player is assumed to have kept its course since its report.
+pub fn Report.motion_at(self, now: Tick) -> Motion { @motion.after(now - @tick) }
+
 pub type Source = firsthand | secondhand
 
 // `heard` is the tick of the newest report that came straight from the peer.
