@@ -10,12 +10,14 @@ pub data Rules {
   sight: Distance = 100,
   lookahead: Tick = 15,  // How long before two peers meet they're introduced.
   timeout: Tick = 20,    // How old a peer's newest report may be before the peer is forgotten.
+  recheck: Tick = 50,    // How often a client that has contacts searches again. 0 is never.
 }
 
 pub type Client {
   rules: Rules,
   motion: Motion,
   known: Roster,
+  last_search: Tick? = none,  // This is none until the client has searched from where it appeared.
   pub readonly view: List<Sighting> = [],
   pub readonly contacts: Set<PlayerId> = Set(),
 }
@@ -42,6 +44,7 @@ fn learn_from(edit known: Roster, message: Message) {
 
   match message {
     :greeting(greeting) => known.learn(greeting.report, :firsthand)
+    :search(greeting, _) => known.learn(greeting.report, :secondhand)
     :reply(from, introduced) => {
       known.learn(from, :firsthand)
       for report in introduced { known.learn(report, :secondhand) }
@@ -55,6 +58,8 @@ pub fn Client.update(edit self, now: Tick, motion: Motion, inbox: [Message]) {
   claim every player, peer in old @known.peers {
     if now - peer.report.tick <= @known.timeout { @known.peers.has(player) }
   }
+
+  claim @is_fresh() == (old self).is_fresh()
 
   @known.advance(now)
   for message in inbox { learn_from(edit @known, message) }
@@ -107,10 +112,80 @@ spec fn Client.tells_all(self, greeting: Greeting, told: [Report]) -> Bool {
   names_all_converging(told, @view, @asker(greeting), @rules.sight, @rules.lookahead)
 }
 
+// The next `update` gives the new position. Old contacts stay, as lookouts and as a way to search.
+pub fn Client.teleport(edit self) {
+  claim @is_fresh()
+
+  @last_search = none
+}
+
+spec fn Client.is_fresh(self) -> Bool { @last_search is none }
+
+pub fn Client.is_search_due(self) -> Bool {
+  claim if @is_fresh() { result }
+
+  waited = @known.now - (@last_search else return true)
+  if @contacts.is_empty() { return waited >= @rules.timeout / 4 }
+
+  // Groups that have lost touch have no neighbor in common, so only a search can join them again.
+  @rules.recheck > 0 and waited >= @rules.recheck
+}
+
+// Starts a search at the nearest known peer, and at `entry`, which is any player who is online.
+pub fn Client.search(edit self, entry: PlayerId?) -> List<Envelope> {
+  claim result.is_empty() == (entry is none and @view.is_empty())
+  claim every sent in result {
+    sent.message is :search(greeting, _) and greeting.report == @report()
+  }
+
+  @last_search = @known.now
+  var starts = List<PlayerId>()
+  if @view.min_by(peer => peer.squared_distance) is some(nearest) {
+    starts.push(nearest.report.player)
+  }
+
+  if entry is some(player) { starts.push_unique(player) }
+  greeting = @greeting()
+  starts.map(to => Envelope { to, message: :search(greeting, Int.max_value()) })
+}
+
+fn Client.forward(self, greeting: Frozen<Greeting>, gap: Int) -> Envelope? {
+  claim if result is some(sent) { sent.message is :search(_, left) and 0 <= left < gap }
+
+  seeker = greeting.report
+  target = seeker.motion.position
+  var next: PlayerId? = none, least = min(gap, target.squared_distance(@motion.position))
+  for peer in @view {
+    invariant least <= gap and (next is none or 0 <= least < gap)
+
+    distance = target.squared_distance(peer.motion.position)
+    if peer.report.player != seeker.player and distance < least {
+      next = peer.report.player
+      least = distance
+    }
+  }
+
+  Envelope { to: try next, message: :search(greeting, least) }
+}
+
 // What to send because of a message that the last `update` read.
 pub fn Client.answer(self, message: Message) -> List<Envelope> {
-  match message {
-    :greeting(greeting) => if @reply(greeting) is some(reply) { [reply] } else { [] }
-    :reply(_, _) => []
+  // A search never multiplies, and its gap shrinks at each hop, so it ends.
+  claim result.count(sent => sent.message is :search(_, _)) <= 1
+  claim every sent in result {
+    if sent.message is :search(_, next) { message is :search(_, gap) and 0 <= next < gap }
   }
+
+  var sent = List<Envelope>()
+
+  // Each hop of a search replies, so that the seeker can go on from there if the search is lost.
+  if message is :greeting(greeting) | :search(greeting, _) and @reply(greeting) is some(reply) {
+    sent.push(reply)
+  }
+
+  if message is :search(greeting, gap) and @forward(greeting, gap) is some(onward) {
+    sent.push(onward)
+  }
+
+  sent
 }
