@@ -1,0 +1,65 @@
+type Small = Int where 0 <= it <= 3
+
+// One of three players, at one tick.
+data State { is_online: Bool, x: Small, y: Small, arrival: Arrival, contacts: [Bool; 3] }
+
+type Frame = [State; 3]
+
+fn observed(frames: [Frame]) -> List<Encounter> {
+  var referee = Referee(2)
+  for now, frame in frames {
+    var online = List<Presence>()
+    for player, state in frame {
+      position = Point { x: state.x, y: state.y }
+      if state.is_online {
+        online.push(Presence { player, position, arrival: state.arrival })
+      }
+    }
+
+    referee.observe(now, online, (from, to) => frame[from].contacts[to])
+  }
+
+  referee.encounters
+}
+
+fn can_see(a: State, b: State) -> Bool {
+  a.is_online and b.is_online and (a.x - b.x).pow(2) + (a.y - b.y).pow(2) <= 4
+}
+
+// One pair's encounters, found by looking at the whole history at once.
+fn modeled(frames: [Frame], a: PlayerId, b: PlayerId) -> List<Encounter> {
+  var found = List<Encounter>()
+  seen = frames.map(frame => can_see(frame[a], frame[b]))
+  for start, first in frames {
+    if not seen[start] or (start > 0 and seen[start - 1]) { continue }
+    ticks = seen[start..].find(false) else (frames.size - start)
+    during = frames[start..start + ticks]
+    delay = during.find_where(frame => frame[a].contacts[b] and frame[b].contacts[a])
+    both = [first[a].arrival, first[b].arrival]
+    cause: Arrival = if both.has(:join) {
+      :join
+    } else if both.has(:teleport) {
+      :teleport
+    } else {
+      :walk
+    }
+
+    found.push(Encounter { pair: (a, b), cause, start, ticks, delay })
+  }
+
+  found
+}
+
+test "every encounter is counted once, as a simple model counts it" (frames: List<Frame>) {
+  expect observed(frames).sorted_by(encounter => encounter.pair)
+    == modeled(frames, 0, 1) + modeled(frames, 0, 2) + modeled(frames, 1, 2)
+}
+
+test "an encounter is on time, late, or missed if only one side connects" {
+  var referee = Referee(5)
+  online =
+    [0, 1, 2].map(player => Presence { player, position: Point { x: 0, y: 0 }, arrival: :walk })
+  referee.observe(0, online, (from, to) => from + to == 1)
+  referee.observe(1, online, (from, to) => (from, to) != (2, 1))
+  expect referee.encounters.map(each => each.outcome()) == [:on_time, :late, :missed]
+}
