@@ -7,8 +7,11 @@ pub const world_edge = 1_000_000_000
 pub type Coordinate = Int where -world_edge <= it <= world_edge
 pub type Distance = Int where 0 <= it <= world_edge
 
-// A time on the game's clock, or a number of ticks. Any speed times any Tick fits in an Int.
-pub type Tick = Int where 0 <= it <= 1_000_000_000
+// With this limit, any speed times any number of ticks fits in an Int.
+pub const max_tick = 1_000_000_000
+
+// A time on the game's clock, or a number of ticks.
+pub type Tick = Int where 0 <= it <= max_tick
 
 // x grows to the east, and y to the north.
 pub data Point { x: Coordinate, y: Coordinate }

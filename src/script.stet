@@ -1,0 +1,133 @@
+// Reads a script of settings and timed events. README.md gives the format.
+import ./client { Rules }
+import ./geometry { Coordinate, Distance, Point, Tick, Velocity, world_edge }
+import ./network { Latency, Percent }
+import ./roster { PlayerId }
+
+pub type Action =
+  | join(PlayerId, Point)
+  | walk(PlayerId, Velocity)
+  | teleport(PlayerId, Point)
+  | disconnect(PlayerId)
+  | link_loss(PlayerId, Percent)
+  | loss(Percent)
+
+pub data Event { tick: Tick, action: Action }
+
+pub data Settings {
+  rules: Rules = Rules {},
+  latency: Latency = Latency {},
+  ticks: Tick = 100,
+  seed: Int = 1,
+}
+
+// The events are in order of time. A player only joins while offline, and only moves or disconnects
+// while online.
+pub type Script {
+  pub readonly settings: Settings,
+  pub readonly names: List<Text>,
+  pub readonly events: List<Event>,
+}
+
+pub data Mistake { line: Int, message: Text }
+
+type Line { number: Int, words: List<Str> }
+
+fn Line.mistake(self, message: Str) -> Mistake { Mistake { line: @number, message } }
+
+fn Line.int(self, word: Str, low: Int, high: Int) -> Int {
+  if word.to_int() is some(value) and low <= value <= high { return value }
+  fail @mistake("expected a whole number from {low} to {high}, but got '{word}'")
+}
+
+fn Line.coordinate(self, word: Str) -> Coordinate { @int(word, -world_edge, world_edge) }
+fn Line.point(self, x: Str, y: Str) -> Point { Point { x: @coordinate(x), y: @coordinate(y) } }
+fn Line.distance(self, word: Str) -> Distance { @int(word, 0, world_edge) }
+fn Line.ticks(self, word: Str, least: Tick = 0) -> Tick { @int(word, least, geometry.max_tick) }
+fn Line.percent(self, word: Str) -> Percent { @int(word, 0, 100) }
+
+fn Settings.read(edit self, line: Line) {
+  match line.words {
+    ["sight", units] => @rules.sight = line.distance(units)
+    ["lookahead", ticks] => @rules.lookahead = line.ticks(ticks)
+    ["timeout", ticks] => @rules.timeout = line.ticks(ticks, least: 1)
+    ["recheck", ticks] => @rules.recheck = line.ticks(ticks)
+    ["ticks", ticks] => @ticks = line.ticks(ticks, least: 1)
+    ["seed", seed] => @seed = line.int(seed, Int.min_value(), Int.max_value())
+    ["latency", low, high] => {
+      least = line.ticks(low, least: 1)
+      @latency = Latency { least, most: line.ticks(high, least) }
+    }
+    else => fail line.mistake(
+      "expected a setting such as 'sight 100', or an event such as '0 join ann 5 5'"
+    )
+  }
+}
+
+// The events so far, and who is online after them. A player's id is its position in `is_online`.
+type Timeline { is_online: Map<Text, Bool> = Map(), events: List<Event> = [] }
+
+fn Timeline.bring_online(edit self, line: Line, name: Str) -> PlayerId {
+  if not name.bytes.all(c => c.is_letter() or c.is_digit() or c is '_' | '-') {
+    fail line.mistake("a name has only ASCII letters, digits, _ and -, but got '{name}'")
+  }
+
+  if @is_online.put(name, true) == true { fail line.mistake("{name} is already online") }
+  @is_online.position(name) else panic("the name was just added")
+}
+
+fn Timeline.find_online(self, line: Line, name: Str) -> List<PlayerId> {
+  if @is_online.position(name) is some(player) and @is_online[name] { return [player] }
+  fail line.mistake("{name} isn't online at that tick")
+}
+
+fn Timeline.actions(edit self, line: Line) -> List<Action> {
+  match line.words[1..] {
+    ["join", name, x, y] => [:join(@bring_online(line, name), line.point(x, y))]
+    ["walk", name, east, north] => {
+      velocity = Velocity { east: line.coordinate(east), north: line.coordinate(north) }
+      @find_online(line, name).map(player => Action.walk(player, velocity))
+    }
+    ["teleport", name, x, y] =>
+      @find_online(line, name).map(player => Action.teleport(player, line.point(x, y)))
+    ["disconnect", name] => {
+      players = @find_online(line, name)
+      for player in players { @is_online.value_at(player) = false }
+      players.map(player => Action.disconnect(player))
+    }
+    ["loss", name, percent] =>
+      @find_online(line, name).map(player => Action.link_loss(player, line.percent(percent)))
+    ["loss", percent] => [:loss(line.percent(percent))]
+    else => fail line.mistake("expected {usage(line.words.get(1) else "")}")
+  }
+}
+
+table usage(verb: Str) -> Str {
+  "join"       => "TICK join NAME X Y"
+  "walk"       => "TICK walk NAME EAST NORTH"
+  "teleport"   => "TICK teleport NAME X Y"
+  "disconnect" => "TICK disconnect NAME"
+  "loss"       => "TICK loss [NAME] PERCENT"
+  else         => "join, walk, teleport, disconnect or loss after the tick"
+}
+
+pub fn parse(text: Str) -> Script {
+  var settings = Settings {}, timed = List<(Tick, Line)>()
+  for index, raw in text.trim_prefix("\u{feff}").lines() {
+    line = Line { number: index + 1, words: raw.cut('#').0.words().list() }
+    first = line.words.first() else continue
+    if first[0].is_letter() { settings.read(line) } else { timed.push((line.ticks(first), line)) }
+  }
+
+  timed.sort_by(((tick, _)) => tick)
+  var timeline = Timeline {}
+  for (tick, line) in timed {
+    if tick >= settings.ticks {
+      fail line.mistake("the last tick is {settings.ticks - 1}, so set 'ticks' higher")
+    }
+
+    for action in timeline.actions(line) { timeline.events.push(Event { tick, action }) }
+  }
+
+  Script { settings, names: timeline.is_online.keys(), events: timeline.events }
+}

@@ -1,0 +1,56 @@
+fn mistake_in(text: Str) -> Text {
+  _ = parse(text) catch e { return "{e.line}: {e.message}" }
+  "none"
+}
+
+expect parse("").settings == Settings {}
+
+test "settings are read, and comments and blank lines are skipped" {
+  text = "\u{feff}sight 7 # short\r\n\nlookahead 0\ntimeout 9\nrecheck 3\nticks 5\n\tseed -2\nlatency 2 4"
+  expect parse(text).settings == Settings {
+    rules: Rules { sight: 7, lookahead: 0, timeout: 9, recheck: 3 },
+    latency: Latency { least: 2, most: 4 },
+    ticks: 5,
+    seed: -2,
+  }
+}
+
+test "events are put in order of time, and a player who returns keeps its id" {
+  script = parse("""
+    9 join ann 0 0
+    2 join bob 1 -1
+    2 walk bob 3 4
+    0 join ann 5 6
+    3 teleport ann 7 8
+    4 disconnect ann
+    5 loss bob 100
+    5 loss 20
+    """)
+  expect script.names == ["ann", "bob"]
+  expect script.events == [
+    Event { tick: 0, action: :join(0, Point { x: 5, y: 6 }) },
+    Event { tick: 2, action: :join(1, Point { x: 1, y: -1 }) },
+    Event { tick: 2, action: :walk(1, Velocity { east: 3, north: 4 }) },
+    Event { tick: 3, action: :teleport(0, Point { x: 7, y: 8 }) },
+    Event { tick: 4, action: :disconnect(0) },
+    Event { tick: 5, action: :link_loss(1, 100) },
+    Event { tick: 5, action: :loss(20) },
+    Event { tick: 9, action: :join(0, Point { x: 0, y: 0 }) },
+  ]
+}
+
+test "a mistake is reported with its line" {
+  expect mistake_in("5 join a 0 0\n4 walk a 1 1") == "2: a isn't online at that tick"
+  expect mistake_in("0 join a 0 0\n1 disconnect a\n1 teleport a 1 1")
+    == "3: a isn't online at that tick"
+  expect mistake_in("0 join a 0 0\n1 join a 0 0") == "2: a is already online"
+  expect mistake_in("100 loss 5") == "1: the last tick is 99, so set 'ticks' higher"
+  expect mistake_in("0 loss 101") == "1: expected a whole number from 0 to 100, but got '101'"
+  expect mistake_in("0 join a 0") == "1: expected TICK join NAME X Y"
+  expect mistake_in("0 join a 0 1000000001").ends_with("but got '1000000001'")
+  expect mistake_in("-1 loss 5").ends_with("but got '-1'")
+  expect mistake_in("latency 3 2").starts_with("1: expected a whole number from 3 ")
+  expect mistake_in("0 join a! 0 0").starts_with("1: a name has only")
+  expect mistake_in("sight").starts_with("1: expected a setting")
+  expect mistake_in("7").ends_with("after the tick")
+}
