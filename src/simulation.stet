@@ -1,0 +1,132 @@
+// Plays a script: moves the players, runs their clients over the network, and keeps score.
+import random
+import ./client { Client, Rules }
+import ./encounters { Arrival, Encounter, Presence, Referee }
+import ./geometry { Motion, Point, Tick }
+import ./lobby { Lobby }
+import ./network { Network }
+import ./roster { PlayerId }
+import ./script { Action, Script }
+
+// One player's connections, over all the ticks for which it was online.
+pub data Connections {
+  ticks: Int = 0,
+  total: Int = 0,
+  peak: Int = 0,
+  at_end: List<PlayerId>? = none,  // This is none if the player ended offline.
+}
+
+pub data Results {
+  encounters: List<Encounter>,
+  connections: List<Connections>,
+  messages_sent: Int,
+  messages_lost: Int,
+  searches: Int,
+}
+
+type Player { client: Client, motion: Motion, arrival: Arrival }
+
+type World {
+  rules: Rules,
+  online: Map<PlayerId, Player> = Map(),
+  network: Network,
+  lobby: Lobby,
+  referee: Referee,
+  connections: List<Connections>,
+  searches: Int = 0,
+}
+
+fn World.new(plan: Script, seed: Int) -> World {
+  World {
+    rules: plan.settings.rules,
+    network: Network(plan.names.size, plan.settings.latency, random.stream(seed, 0)),
+    lobby: Lobby(random.stream(seed, 1)),
+    referee: Referee(plan.settings.rules.sight),
+    connections: List.filled(plan.names.size, Connections {}),
+  }
+}
+
+fn World.move_players(edit self) {
+  for _, edit player in @online {
+    player.motion = player.motion.after(1)
+    player.arrival = :walk
+  }
+}
+
+fn World.join(edit self, id: PlayerId, position: Point) {
+  motion = Motion { position }
+  @online[id] = Player { client: Client(id, motion, @rules), motion, arrival: :join }
+  @lobby.add(id)
+}
+
+fn World.apply(edit self, action: Action) {
+  match action {
+    :join(id, position) => @join(id, position)
+    :walk(id, velocity) => @online[id].motion.velocity = velocity
+    :teleport(id, position) => {
+      edit player = @online[id]
+      player.motion = Motion { position }
+      player.client.teleport()
+      if player.arrival is :walk { player.arrival = :teleport }
+    }
+    :disconnect(id) => {
+      @online.swap_remove(id)
+      @lobby.remove(id)
+    }
+    :link_loss(id, percent) => @network.set_link_loss(id, percent)
+    :loss(percent) => @network.loss = percent
+  }
+}
+
+fn World.run_clients(edit self, now: Tick) {
+  inboxes = @network.deliver(now)
+  for id, edit player in @online {
+    player.client.update(now, player.motion, inboxes[id])
+    @network.send(now, id, player.client.greet())
+    for message in inboxes[id] { @network.send(now, id, player.client.answer(message)) }
+    if player.client.is_search_due() {
+      @searches += 1
+      @network.send(now, id, player.client.search(@lobby.entry_for(id)))
+    }
+  }
+}
+
+fn World.keep_score(edit self, now: Tick) {
+  present = @online.map((id, player) => {
+    Presence { player: id, position: player.motion.position, arrival: player.arrival }
+  })
+
+  @referee.observe(now, present, (from, to) => @online[from].client.contacts.has(to))
+  for id, player in @online {
+    edit counts = @connections[id]
+    counts.ticks += 1
+    counts.total += player.client.contacts.size
+    counts.peak = max(counts.peak, player.client.contacts.size)
+  }
+}
+
+pub fn run(plan: Script, seed: Int) -> Results {
+  var world = World(plan, seed), next_event = 0
+  for now in 0..plan.settings.ticks {
+    world.move_players()
+    while plan.events.get(next_event) is some(event) and event.tick == now {
+      world.apply(event.action)
+      next_event += 1
+    }
+
+    world.run_clients(now)
+    world.keep_score(now)
+  }
+
+  for id, player in world.online {
+    world.connections[id].at_end = player.client.contacts.keys().sorted()
+  }
+
+  Results {
+    encounters: world.referee.encounters,
+    connections: world.connections,
+    messages_sent: world.network.sent,
+    messages_lost: world.network.lost,
+    searches: world.searches,
+  }
+}
