@@ -1,0 +1,98 @@
+// Words a run's results for the reader.
+import ./encounters { Arrival, Encounter }
+import ./script { Script }
+import ./simulation { Connections, Results }
+
+// Lists at most `top` late introductions, and as many missed encounters.
+pub fn overview(plan: Script, results: Results, top: Size) -> Text {
+  late = results.encounters
+    .filter(each => each.outcome() is :late)
+    .sorted_by(each => (-delay_of(each), each.start, each.pair))
+  missed = results.encounters
+    .filter(each => each.outcome() is :missed)
+    .sorted_by(each => (-each.ticks, each.start, each.pair))
+  var text = "{plan.names.size.with_noun("player", "players")}, {ticks(plan.settings.ticks)}\n\n"
+  text += encounter_table(results.encounters)
+  text += listing(
+    "Late introductions",
+    late,
+    top,
+    plan.names,
+    each => "{ticks(delay_of(each))} late",
+  )
+  text += listing(
+    "Missed encounters",
+    missed,
+    top,
+    plan.names,
+    each => "in sight for {ticks(each.ticks)}",
+  )
+
+  counts = results.connections
+  mean = average(counts.sum(each => each.total), counts.sum(each => each.ticks))
+  text += "\nConnections per player: mean {mean}"
+  if counts.find_max_by(each => each.peak) is some(busiest) {
+    text += ", peak {counts[busiest].peak} ({plan.names[busiest]})"
+  }
+
+  text += "\nMessages: {results.messages_sent} sent, {results.messages_lost} lost\n"
+  text + "Searches: {results.searches}\n"
+}
+
+pub fn by_player(plan: Script, connections: [Connections]) -> Text {
+  var text = "\n"
+  for id, counts in connections {
+    ending = match counts.at_end {
+      none => "ends offline"
+      some([]) => "ends alone"
+      some(contacts) => "ends with {contacts.map(each => plan.names[each]).join(" ")}"
+    }
+
+    text += "{plan.names[id]}: mean {average(counts.total, counts.ticks)}, peak {counts.peak}, {ending}\n"
+  }
+
+  text
+}
+
+fn encounter_table(all: [Encounter]) -> Text {
+  var text = row("Encounters", ["total", "on time", "late", "missed", "mean late"])
+  for cause in Arrival.all {
+    group = all.filter(each => each.cause == cause)
+    late = group.filter(each => each.outcome() is :late)
+    on_time = group.count(each => each.outcome() is :on_time)
+    missed = group.count(each => each.outcome() is :missed)
+    mean = average(late.sum(each => delay_of(each)), late.size)
+    text += row("by {cause.name}", ["{group.size}", "{on_time}", "{late.size}", "{missed}", mean])
+  }
+
+  text
+}
+
+fn row(label: Str, cells: [Text]) -> Text {
+  "{label.pad_end(11)}{cells.map(cell => " {cell.pad_start(9)}").join("")}\n"
+}
+
+fn listing(
+  title: Str,
+  worst_first: [Encounter],
+  top: Size,
+  names: [Text],
+  detail: fn(Encounter) -> Text,
+) -> Text {
+  var text = "\n{title}: {worst_first.size}\n"
+  for each in worst_first.first_items(top) {
+    (first, second) = each.pair
+    text += "  tick {each.start}: {names[first]} and {names[second]}, by {each.cause.name}, {detail(each)}\n"
+  }
+
+  if 0 < top < worst_first.size { text += "  and {worst_first.size - top} more\n" }
+  text
+}
+
+fn delay_of(late: Encounter) -> Int { late.delay else panic("a late encounter has a delay") }
+
+fn ticks(count: Int) -> Text { count.with_noun("tick", "ticks") }
+
+fn average(total: Int, count: Int) -> Text {
+  if count == 0 { "-" } else { (F64(total) / F64(count)).to_fixed(1) }
+}
