@@ -3,9 +3,13 @@ import ./client { Rules }
 import ./geometry { Coordinate, Distance, Point, Tick, Velocity, world_edge }
 import ./network { Latency, Percent }
 import ./roster { PlayerId }
+import ./wandering { Roaming }
+
+const max_crowd = 1_000_000_000  // Memory runs out long before this.
 
 pub type Action =
   | join(PlayerId, Point)
+  | join_crowd(PlayerId, Roaming)
   | walk(PlayerId, Velocity)
   | teleport(PlayerId, Point)
   | disconnect(PlayerId)
@@ -76,7 +80,17 @@ fn Timeline.bring_online(edit self, line: Line, name: Str) -> PlayerId {
   @is_online.position(name) else panic("the name was just added")
 }
 
+// A name that ends with * stands for everyone online whose name starts that way.
 fn Timeline.find_online(self, line: Line, name: Str) -> List<PlayerId> {
+  if name.strip_suffix("*") is some(prefix) {
+    var found = List<PlayerId>()
+    for player, entry in @is_online.entry_list() {
+      if entry.value and entry.key.starts_with(prefix) { found.push(player) }
+    }
+
+    if not found.is_empty() { return found }
+  }
+
   if @is_online.position(name) is some(player) and @is_online[name] { return [player] }
   fail line.mistake("{name} isn't online at that tick")
 }
@@ -84,6 +98,17 @@ fn Timeline.find_online(self, line: Line, name: Str) -> List<PlayerId> {
 fn Timeline.actions(edit self, line: Line) -> List<Action> {
   match line.words[1..] {
     ["join", name, x, y] => [:join(@bring_online(line, name), line.point(x, y))]
+    ["crowd", name, count, x, y, radius, speed] => {
+      roaming = Roaming {
+        center: line.point(x, y),
+        radius: line.distance(radius),
+        speed: line.distance(speed),
+      }
+
+      List.filled_by(line.int(count, 1, max_crowd), at => {
+        Action.join_crowd(@bring_online(line, "{name}{at + 1}"), roaming)
+      })
+    }
     ["walk", name, east, north] => {
       velocity = Velocity { east: line.coordinate(east), north: line.coordinate(north) }
       @find_online(line, name).map(player => Action.walk(player, velocity))
@@ -104,11 +129,12 @@ fn Timeline.actions(edit self, line: Line) -> List<Action> {
 
 table usage(verb: Str) -> Str {
   "join"       => "TICK join NAME X Y"
+  "crowd"      => "TICK crowd NAME COUNT X Y RADIUS SPEED"
   "walk"       => "TICK walk NAME EAST NORTH"
   "teleport"   => "TICK teleport NAME X Y"
   "disconnect" => "TICK disconnect NAME"
   "loss"       => "TICK loss [NAME] PERCENT"
-  else         => "join, walk, teleport, disconnect or loss after the tick"
+  else         => "join, crowd, walk, teleport, disconnect or loss after the tick"
 }
 
 pub fn parse(text: Str) -> Script {

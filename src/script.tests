@@ -54,3 +54,12 @@ test "a mistake is reported with its line" {
   expect mistake_in("sight").starts_with("1: expected a setting")
   expect mistake_in("7").ends_with("after the tick")
 }
+
+test "a crowd's members are numbered, and a star names those who are online" {
+  script = parse("0 join ann 0 0\n0 crowd fan 3 0 0 9 1\n1 disconnect fan2\n2 disconnect fan*")
+  expect script.names == ["ann", "fan1", "fan2", "fan3"]
+  expect script.events[4..].map(event => event.action)
+    == [:disconnect(2), :disconnect(1), :disconnect(3)]
+  expect mistake_in("0 disconnect fan*") == "1: fan* isn't online at that tick"
+  expect mistake_in("0 join fan2 0 0\n0 crowd fan 3 0 0 9 1") == "2: fan2 is already online"
+}

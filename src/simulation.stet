@@ -7,6 +7,7 @@ import ./lobby { Lobby }
 import ./network { Network }
 import ./roster { PlayerId }
 import ./script { Action, Script }
+import ./wandering { Roaming }
 
 // One player's connections, over all the ticks for which it was online.
 pub data Connections {
@@ -24,13 +25,15 @@ pub data Results {
   searches: Int,
 }
 
-type Player { client: Client, motion: Motion, arrival: Arrival }
+type Player { client: Client, motion: Motion, arrival: Arrival, roaming: Roaming? }
 
 type World {
   rules: Rules,
   online: Map<PlayerId, Player> = Map(),
   network: Network,
   lobby: Lobby,
+  // Crowds have their own, so that losses and rules don't change their paths.
+  crowd_rng: random.Rng,
   referee: Referee,
   connections: List<Connections>,
   searches: Int = 0,
@@ -41,6 +44,7 @@ fn World.new(plan: Script, seed: Int) -> World {
     rules: plan.settings.rules,
     network: Network(plan.names.size, plan.settings.latency, random.stream(seed, 0)),
     lobby: Lobby(random.stream(seed, 1)),
+    crowd_rng: random.stream(seed, 2),
     referee: Referee(plan.settings.rules.sight),
     connections: List.filled(plan.names.size, Connections {}),
   }
@@ -50,19 +54,29 @@ fn World.move_players(edit self) {
   for _, edit player in @online {
     player.motion = player.motion.after(1)
     player.arrival = :walk
+    if player.roaming is some(roaming) {
+      player.motion.velocity = roaming.steer(player.motion, edit @crowd_rng)
+    }
   }
 }
 
-fn World.join(edit self, id: PlayerId, position: Point) {
+fn World.join(edit self, id: PlayerId, position: Point, roaming: Roaming?) {
   motion = Motion { position }
-  @online[id] = Player { client: Client(id, motion, @rules), motion, arrival: :join }
+  @online[id] = Player { client: Client(id, motion, @rules), motion, arrival: :join, roaming }
   @lobby.add(id)
 }
 
 fn World.apply(edit self, action: Action) {
   match action {
-    :join(id, position) => @join(id, position)
-    :walk(id, velocity) => @online[id].motion.velocity = velocity
+    :join(id, position) => @join(id, position, none)
+    :join_crowd(id, roaming) => {
+      position = roaming.random_point(edit @crowd_rng)
+      @join(id, position, roaming)
+    }
+    :walk(id, velocity) => {
+      @online[id].motion.velocity = velocity
+      @online[id].roaming = none
+    }
     :teleport(id, position) => {
       edit player = @online[id]
       player.motion = Motion { position }
