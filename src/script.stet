@@ -22,6 +22,7 @@ pub data Settings {
   rules: Rules = Rules {},
   latency: Latency = Latency {},
   ticks: Tick = 100,
+  warmup: Tick = 0,  // Encounters that start before this tick are left out of the results.
   seed: Int = 1,
 }
 
@@ -57,6 +58,7 @@ fn Settings.read(edit self, line: Line) {
     ["timeout", ticks] => @rules.timeout = line.ticks(ticks, least: 1)
     ["recheck", ticks] => @rules.recheck = line.ticks(ticks)
     ["ticks", ticks] => @ticks = line.ticks(ticks, least: 1)
+    ["warmup", ticks] => @warmup = line.ticks(ticks)
     ["seed", seed] => @seed = line.int(seed, Int.min_value(), Int.max_value())
     ["latency", low, high] => {
       least = line.ticks(low, least: 1)

@@ -137,7 +137,7 @@ pub fn run(plan: Script, seed: Int) -> Results {
   }
 
   Results {
-    encounters: world.referee.encounters,
+    encounters: world.referee.encounters.filter(each => each.start >= plan.settings.warmup),
     connections: world.connections,
     messages_sent: world.network.sent,
     messages_lost: world.network.lost,

@@ -100,3 +100,25 @@ test "once things calm down, everyone in sight is connected, and nobody who has 
     }
   }
 }
+
+test "the warmup leaves out only the encounters that began before its end" {
+  text = "warmup 5\n0 join a 0 0\n4 join b 0 0\n5 join c 0 0"
+  expect played(text, 1).encounters.map(each => each.pair) == [(0, 2), (1, 2)]
+}
+
+const settled_crowd = "ticks 200\nwarmup 50\n0 crowd fan 50 0 0 300 4\n"
+
+test "a settled crowd misses nobody, and looking ahead more than halves what's late" {
+  ahead = played(settled_crowd, 1).encounters
+  blind = played("{settled_crowd}lookahead 0", 1).encounters
+  expect ahead.size > 200 and ahead.all(each => each.outcome() is not :missed)
+  expect 2 * ahead.count(each => each.outcome() is :late)
+    < blind.count(each => each.outcome() is :late)
+}
+
+test "losses don't change where a crowd walks" {
+  clear = played(settled_crowd, 1).encounters
+  lossy = played("{settled_crowd}0 loss 60", 1).encounters
+  expect clear.map(each => (each.pair, each.start, each.ticks))
+    == lossy.map(each => (each.pair, each.start, each.ticks))
+}

@@ -11,8 +11,12 @@ pub fn overview(plan: Script, results: Results, top: Size) -> Text {
   missed = results.encounters
     .filter(each => each.outcome() is :missed)
     .sorted_by(each => (-each.ticks, each.start, each.pair))
-  var text = "{plan.names.size.with_noun("player", "players")}, {ticks(plan.settings.ticks)}\n\n"
-  text += encounter_table(results.encounters)
+  var text = "{plan.names.size.with_noun("player", "players")}, {ticks(plan.settings.ticks)}\n"
+  if plan.settings.warmup > 0 {
+    text += "Encounters that began before tick {plan.settings.warmup} are left out.\n"
+  }
+
+  text += "\n{encounter_table(results.encounters)}"
   text += listing(
     "Late introductions",
     late,
