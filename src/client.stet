@@ -97,7 +97,7 @@ fn Client.reply(self, greeting: Greeting) -> Envelope? {
     some(Envelope { to, message: :reply(_, told) }) =>
       to == greeting.report.player and @tells_all(greeting, told)
     some(_) => false
-    none => @tells_all(greeting, [])
+    none => @contacts.has(greeting.report.player) and @tells_all(greeting, [])
   }
 
   to = greeting.report.player
@@ -170,6 +170,11 @@ fn Client.forward(self, greeting: Frozen<Greeting>, gap: Int) -> Envelope? {
 
 // What to send because of a message that the last `update` read.
 pub fn Client.answer(self, message: Message) -> List<Envelope> {
+  claim if message is :greeting(greeting) | :search(greeting, _)
+      and @reply(greeting) is some(reply) {
+    result.first() is some(first) and identical(first, reply)
+  }
+
   // A search never multiplies, and its gap shrinks at each hop, so it ends.
   claim result.count(sent => sent.message is :search(_, _)) <= 1
   claim every sent in result {
