@@ -1,5 +1,4 @@
 // The rules that each client follows. All that it knows of other players comes from its inbox.
-import arrays
 import ./contacts { Sighting, keeps_watch }
 import ./geometry { Distance, Motion, Point, Sector, Tick }
 import ./introductions { Asker, names_all_converging }
@@ -73,9 +72,10 @@ fn Client.report(self) -> Report {
 }
 
 fn Client.greeting(self) -> Frozen<Greeting> {
-  reach = arrays.map(Sector.all, sector => {
-    contacts.find_nearest(@view, sector).map(at => @view[at].squared_distance)
-  })
+  var reach: [Int?; geometry.sector_count] = [none; geometry.sector_count]
+  for index, sector in Sector.all {
+    reach[index] = contacts.find_nearest(@view, sector).map(at => @view[at].squared_distance)
+  }
 
   Frozen.of(Greeting { report: @report(), contacts: @contacts, reach })
 }
