@@ -122,3 +122,14 @@ test "losses don't change where a crowd walks" {
   expect clear.map(each => (each.pair, each.start, each.ticks))
     == lossy.map(each => (each.pair, each.start, each.ticks))
 }
+
+test "in a settled crowd where nobody turns, every introduction is on time" {
+  var rng = random.new(each(0..3)), text = "ticks 150\nwarmup 60\n"
+  for at in 0..80 {
+    text += "0 join p{at} {rng.between(-400, 400)} {rng.between(-400, 400)}\n"
+    text += "0 walk p{at} {rng.between(-4, 4)} {rng.between(-4, 4)}\n"
+  }
+
+  found = played(text, 1).encounters
+  expect found.size > 50 and found.all(each => each.outcome() is :on_time)
+}

@@ -1,0 +1,37 @@
+#!/bin/sh
+# Runs the built program, $PROGRAM, on a large crowd and on the largest numbers that a script allows.
+set -eu
+
+# 2,000 players lose a tenth of their messages. One crosses the map, and then 111 disconnect.
+# At this density and speed, about 9,000 pairs walk into sight after the warmup.
+"$PROGRAM" > out <<END
+ticks 200
+warmup 100
+0 crowd fan 2000 0 0 2200 4
+0 join ann -2000 -2000
+0 loss 10
+110 teleport ann 2000 2000
+150 disconnect fan5*
+END
+cat out
+awk '
+  /^by walk/ { walks = $3 > 8000 && $4 >= 0.97 * $3 && $6 <= 0.002 * $3 }
+  /^by teleport/ { teleport = $5 > 0 }
+  /^Connections/ { connections = $5 + 0 < 10 && $7 < 30 }
+  END { exit !(walks && teleport && connections) }
+' out
+
+most=1000000000
+"$PROGRAM" > out <<END
+sight $most
+lookahead $most
+timeout $most
+recheck $most
+seed -9223372036854775808
+0 join ann -$most -$most
+0 join bob $most $most
+0 crowd fan 20 $most -$most $most $most
+20 walk ann $most $most
+20 walk bob -$most -$most
+END
+grep -q '^22 players, 100 ticks$' out
