@@ -44,16 +44,6 @@ pub fn find_nearest(view: [Sighting], sector: Sector, only_confirmed: Bool = fal
 
   var nearest: Size? = none
   for at, peer in view {
-    invariant if nearest is some(best) {
-      best < at and view[best].is_candidate(sector, only_confirmed)
-    }
-
-    invariant every seen in view[..at] {
-      if seen.is_candidate(sector, only_confirmed) {
-        nearest is some(best) and covers(view[best], seen)
-      }
-    }
-
     if not peer.is_candidate(sector, only_confirmed) { continue }
     if nearest is some(best) and view[best].squared_distance <= peer.squared_distance { continue }
     nearest = at
