@@ -58,6 +58,8 @@ pub fn Client.update(edit self, now: Tick, motion: Motion, inbox: [Message]) {
     if now - peer.report.tick <= @known.timeout { @known.peers.has(player) }
   }
 
+  // Contacts are chosen from the new position, and a teleport's search is still owed.
+  claim @motion == motion and @known.now == now
   claim @is_fresh() == (old self).is_fresh()
 
   @known.advance(now)
