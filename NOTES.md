@@ -15,3 +15,22 @@
 5. A neighbor who knows that my path and another's are converging introduces us.
 6. When I teleport, I start a fresh search, and no search goes around forever.
 7. The report counts every encounter once: as on time, late or missed.
+
+## Other rules
+- All clients share the game's clock. A position is dated by the player who was there, and one dated in the future is ignored.
+- A player at exactly the sight distance is in sight.
+- A converging peer is known from its introduction, but only becomes a contact once it's thought to be in sight, or is a lookout.
+- Of two peers equally near in a sector, one is the lookout.
+- A player's connections are the contacts that it chose. It also answers those who chose it, and those aren't counted.
+- A client with no contacts searches every quarter of the timeout.
+- The lobby answers at once, loses nothing, and knows of a disconnect at once. It names a player who has been online for longer than the asker, if there is one.
+- At each tick, players move, then that tick's events happen in the script's order, then clients act, and then encounters are scored. Events may be written in any order of time.
+- A setting applies to the whole run, wherever it's written. If it's repeated, the last one counts.
+- An event after the last tick, a join by a player who is online, and any other event for one who isn't, are mistakes.
+- A teleport ends a scripted walk. A crowd's member who teleports heads back toward its square, and one who is told to `walk` stops wandering.
+- A player who joins again remembers nobody, and its link keeps its loss.
+- A message's loss is decided when it's sent. One that arrives for an offline player is dropped, and isn't counted as lost.
+- The world ends a billion units from the origin along each axis, and players slide along that edge.
+- An encounter that's still unconnected when the run ends, or when a player disconnects, is missed.
+- The warmup doesn't affect the counts of connections, messages and searches.
+- Late and missed encounters don't change the exit code.
