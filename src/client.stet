@@ -1,6 +1,6 @@
 // The rules that each client follows. All that it knows of other players comes from its inbox.
 import ./contacts { Sighting, keeps_watch }
-import ./geometry { Distance, Motion, Point, Sector, Tick }
+import ./geometry { Distance, Motion, Point, Sector, Tick, squared_gap }
 import ./introductions { Asker, names_all_converging }
 import ./messages { Envelope, Greeting, Message }
 import ./roster { Peer, PlayerId, Report, Roster, never_goes_back }
@@ -32,9 +32,19 @@ fn sighting_of(peer: Peer, known: Roster, here: Point) -> Sighting {
   Sighting(here, peer.report, peer.report.motion_at(known.now), known.is_confirmed(peer))
 }
 
+// Whether `seen` puts the peer where its newest report says it should be by now.
+spec fn shows(seen: Sighting, peer: Peer, known: Roster, here: Point) -> Bool {
+  there = peer.report.position_at(known.now)
+  seen.report == peer.report
+    and seen.motion == Motion { position: there, velocity: peer.report.motion.velocity }
+    and seen.squared_distance == squared_gap(here, there)
+    and seen.sector == here.sector_of(there)
+    and seen.is_confirmed == (peer.heard is some(tick) and known.now - tick <= known.timeout)
+}
+
 spec fn shows_everyone(view: [Sighting], known: Roster, here: Point) -> Bool {
   view.size == known.peers.size
-    and every at, seen in view { seen == sighting_of(known.peers.value_at(at), known, here) }
+    and every at, seen in view { shows(seen, known.peers.value_at(at), known, here) }
 }
 
 fn learn_from(edit known: Roster, message: Message) {

@@ -16,8 +16,13 @@ pub type Tick = Int where 0 <= it <= max_tick
 // x grows to the east, and y to the north.
 pub data Point { x: Coordinate, y: Coordinate }
 
+// What claims mean by distance. The code never calls this, so a slip there can't change both.
+pub spec fn squared_gap(a: Point, b: Point) -> Int {
+  (b.x - a.x) * (b.x - a.x) + (b.y - a.y) * (b.y - a.y)
+}
+
 pub fn Point.squared_distance(self, other: Point) -> Int {
-  claim result >= 0
+  claim result == squared_gap(self, other) and result >= 0
 
   east = other.x - @x
   north = other.y - @y
@@ -25,6 +30,8 @@ pub fn Point.squared_distance(self, other: Point) -> Int {
 }
 
 pub fn Point.is_within(self, range: Distance, other: Point) -> Bool {
+  claim result == (squared_gap(self, other) <= range * range)
+
   @squared_distance(other) <= range * range
 }
 
@@ -91,7 +98,28 @@ pub fn inside_world(x: Int, y: Int) -> Point {
   Point { x: x.clamp(-world_edge, world_edge), y: y.clamp(-world_edge, world_edge) }
 }
 
+spec fn slid(start: Int, step: Int, ticks: Int) -> Coordinate {
+  max(-world_edge, min(start + step * ticks, world_edge))
+}
+
+// Where a player who keeps its course will be.
+pub spec fn Motion.position_after(self, ticks: Int) -> Point {
+  Point {
+    x: slid(@position.x, @velocity.east, ticks),
+    y: slid(@position.y, @velocity.north, ticks),
+  }
+}
+
+// Looking ahead in one leap gives the same position as walking there in stages, as players do.
+pub proof fn stages_add_up(start: Motion, first: Int, second: Int) {
+  require first >= 0, second >= 0
+  claim Motion { ..start, position: start.position_after(first) }.position_after(second)
+    == start.position_after(first + second)
+}
+
 pub fn Motion.after(self, ticks: Tick) -> Motion {
+  claim result.position == @position_after(ticks) and result.velocity == @velocity
+
   x = @position.x + @velocity.east * ticks
   y = @position.y + @velocity.north * ticks
   Motion { position: inside_world(x, y), velocity: @velocity }

@@ -1,5 +1,5 @@
 // What one client knows of the others. This is the only module that can change that.
-import ./geometry { Motion, Tick }
+import ./geometry { Motion, Point, Tick }
 
 pub type PlayerId = Size
 
@@ -8,7 +8,13 @@ pub type PlayerId = Size
 pub data Report { player: PlayerId, tick: Tick, motion: Motion }
 
 // A player is assumed to have kept its course since its report.
-pub fn Report.motion_at(self, now: Tick) -> Motion { @motion.after(now - @tick) }
+pub spec fn Report.position_at(self, tick: Int) -> Point { @motion.position_after(tick - @tick) }
+
+pub fn Report.motion_at(self, now: Tick) -> Motion {
+  claim result.position == @position_at(now) and result.velocity == @motion.velocity
+
+  @motion.after(now - @tick)
+}
 
 pub type Source = firsthand | secondhand
 
@@ -25,6 +31,7 @@ pub type Roster {
     peer.report.player == player
       and player != @owner
       and @now - @timeout <= peer.report.tick <= @now
+      and (peer.heard else 0) <= peer.report.tick
   }
   claim every method { never_goes_back(old self, self) }
 

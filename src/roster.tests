@@ -1,5 +1,3 @@
-import ./geometry { Point }
-
 fn report_of(player: PlayerId, tick: Tick, x: geometry.Coordinate) -> Report {
   Report { player, tick, motion: Motion { position: Point { x, y: 0 } } }
 }
