@@ -126,16 +126,66 @@ pub fn Motion.after(self, ticks: Tick) -> Motion {
 }
 
 // Whether two players who keep their courses are within `range` now, or at any of the next
-// `lookahead` ticks. It may overlook a meeting that only the world's edge brings about.
+// `lookahead` ticks. A path bends where it reaches the world's edge, which happens at most once
+// along each axis, so this looks at no more than five straight stretches.
 pub fn Motion.converges(self, other: Motion, range: Distance, lookahead: Tick) -> Bool {
-  east = other.velocity.east - @velocity.east
-  north = other.velocity.north - @velocity.north
-  closing = (@position.x - other.position.x) * east + (@position.y - other.position.y) * north
-  if closing <= 0 { return @position.is_within(range, other.position) }
+  // This is nearly every call, and the loop below would slow a whole run down.
+  if @is_straight(lookahead) and other.is_straight(lookahead) {
+    return comes_within(self, other, range, lookahead)
+  }
+
+  var start = 0
+  while start <= lookahead {
+    mine = @stretch(start, lookahead)
+    theirs = other.stretch(start, lookahead)
+    ticks = min(mine.ticks, theirs.ticks)
+    if comes_within(mine.motion, theirs.motion, range, ticks) { return true }
+    start += ticks + 1
+  }
+
+  false
+}
+
+fn stays_inside(from: Coordinate, step: Coordinate, ticks: Tick) -> Bool {
+  -world_edge <= from + step * ticks <= world_edge
+}
+
+fn Motion.is_straight(self, ticks: Tick) -> Bool {
+  stays_inside(@position.x, @velocity.east, ticks)
+    and stays_inside(@position.y, @velocity.north, ticks)
+}
+
+// A part of a path, on which the player really does move by its velocity at each tick.
+data Stretch { motion: Motion, ticks: Tick }
+
+// The straight part of the path that begins at the tick `start`, as far as `end` at most.
+fn Motion.stretch(self, start: Tick, end: Tick) -> Stretch {
+  position = @after(start).position
+  (east, ticks_east) = free_run(position.x, @velocity.east, end - start)
+  (north, ticks_north) = free_run(position.y, @velocity.north, end - start)
+  Stretch {
+    motion: Motion { position, velocity: Velocity { east, north } },
+    ticks: min(ticks_east, ticks_north),
+  }
+}
+
+// Along one axis, the step that a player really takes, and for how many ticks up to `limit`.
+fn free_run(from: Coordinate, step: Coordinate, limit: Tick) -> (Coordinate, Tick) {
+  if stays_inside(from, step, limit) { return (step, limit) }
+  room = if step > 0 { world_edge - from } else { world_edge + from }
+  if room == 0 { (0, limit) } else { (step, room / step.abs()) }
+}
+
+// Whether two players come within `range` in the next `ticks`, in which neither path bends.
+fn comes_within(a: Motion, b: Motion, range: Distance, ticks: Tick) -> Bool {
+  east = b.velocity.east - a.velocity.east
+  north = b.velocity.north - a.velocity.north
+  closing = (a.position.x - b.position.x) * east + (a.position.y - b.position.y) * north
+  if closing <= 0 { return a.position.is_within(range, b.position) }
 
   // They're closest between this tick and the next.
-  closest = min(closing / (east * east + north * north), lookahead)
-  [closest, min(closest + 1, lookahead)].any(ticks => {
-    @after(ticks).position.is_within(range, other.after(ticks).position)
+  closest = min(closing / (east * east + north * north), ticks)
+  [closest, min(closest + 1, ticks)].any(tick => {
+    a.after(tick).position.is_within(range, b.after(tick).position)
   })
 }

@@ -59,3 +59,35 @@ test "players from opposite corners meet in the middle" {
   bob = moving(world_edge, world_edge, -world_edge, -world_edge)
   expect ann.converges(bob, 0, 1_000_000_000)
 }
+
+test "players who slide along the edge converge, however hard one pushes against it" {
+  ann = moving(world_edge, -100, each(0, 1000, world_edge), 10)
+  bob = moving(world_edge, 100, 0, -10)
+  expect ann.converges(bob, 20, 9)
+  expect not ann.converges(bob, 20, 8)
+}
+
+test "a corner gathers players whose courses never cross" {
+  ann = moving(-world_edge, 0, 2, 1)
+  bob = moving(0, -world_edge, 1, 2)
+  expect ann.converges(bob, 0, max_tick)
+  expect not ann.converges(bob, 0, max_tick - 1)
+}
+
+// A player within 24 units of a corner. `side` is 1 for the northeast, and -1 for the southwest.
+fn near_corner(side: Int, numbers: [Small; 4]) -> Motion {
+  [x, y, east, north] = numbers
+  moving(side * (world_edge - 12 + x), side * (world_edge - 12 + y), east, north)
+}
+
+test "near a corner, converging agrees with walking there" (one: [Small; 4], two: [Small; 4]) {
+  side = each(1, -1)
+  range = each(0, 3, 8)
+  var ann = near_corner(side, one), bob = near_corner(side, two), has_met = false
+  for ticks in 0..30 {
+    if ann.position.is_within(range, bob.position) { has_met = true }
+    expect near_corner(side, one).converges(near_corner(side, two), range, ticks) == has_met
+    ann = ann.after(1)
+    bob = bob.after(1)
+  }
+}

@@ -18,6 +18,18 @@ test "a neighbor introduces converging players on time" (seed: Int) {
   expect played(head_on, seed).outcomes(0, 1) == [:on_time]
 }
 
+test "a neighbor introduces players who converge along the world's edge" (seed: Int) {
+  text = """
+    recheck 0
+    0 join ann 1000000000 -500
+    0 join bob 1000000000 500
+    0 join cy 1000000000 0
+    40 walk ann 1000 10
+    40 walk bob 0 -10
+    """
+  expect played(text, seed).outcomes(0, 1) == [:on_time]
+}
+
 test "without a lookahead the introduction is late" (seed: Int) {
   expect played("{head_on}\nlookahead 0", seed).outcomes(0, 1) == [:late]
 }
