@@ -1,5 +1,6 @@
 // Points, compass sectors and straight paths. All of it is in whole numbers, so that no rounding
 // can put a position in two sectors, or in none.
+part parabola
 
 // With this limit, the square of any distance fits in an Int.
 pub const world_edge = 1_000_000_000
@@ -125,10 +126,17 @@ pub fn Motion.after(self, ticks: Tick) -> Motion {
   Motion { position: inside_world(x, y), velocity: @velocity }
 }
 
+pub spec fn are_near_after(a: Motion, b: Motion, range: Distance, ticks: Int) -> Bool {
+  squared_gap(a.position_after(ticks), b.position_after(ticks)) <= range * range
+}
+
 // Whether two players who keep their courses are within `range` now, or at any of the next
 // `lookahead` ticks. A path bends where it reaches the world's edge, which happens at most once
 // along each axis, so this looks at no more than five straight stretches.
 pub fn Motion.converges(self, other: Motion, range: Distance, lookahead: Tick) -> Bool {
+  claim result == any tick in 0..=lookahead { are_near_after(self, other, range, tick) }
+  claim terminates
+
   // This is nearly every call, and the loop below would slow a whole run down.
   if @is_straight(lookahead) and other.is_straight(lookahead) {
     return comes_within(self, other, range, lookahead)
@@ -136,9 +144,22 @@ pub fn Motion.converges(self, other: Motion, range: Distance, lookahead: Tick) -
 
   var start = 0
   while start <= lookahead {
+    invariant start >= 0
+    invariant every tick in 0..start { not are_near_after(self, other, range, tick) }
+
     mine = @stretch(start, lookahead)
     theirs = other.stretch(start, lookahead)
     ticks = min(mine.ticks, theirs.ticks)
+    prove every tick in 0..=ticks {
+      are_near_after(mine.motion, theirs.motion, range, tick)
+        == are_near_after(self, other, range, start + tick)
+    }
+
+    prove every tick in start..=start + ticks {
+      are_near_after(mine.motion, theirs.motion, range, tick - start)
+        == are_near_after(self, other, range, tick)
+    }
+
     if comes_within(mine.motion, theirs.motion, range, ticks) { return true }
     start += ticks + 1
   }
@@ -160,6 +181,13 @@ data Stretch { motion: Motion, ticks: Tick }
 
 // The straight part of the path that begins at the tick `start`, as far as `end` at most.
 fn Motion.stretch(self, start: Tick, end: Tick) -> Stretch {
+  proved require start <= end
+  claim result.ticks <= end - start
+  claim every tick in 0..=result.ticks {
+    result.motion.is_straight(tick)
+      and result.motion.position_after(tick) == @position_after(start + tick)
+  }
+
   position = @after(start).position
   (east, ticks_east) = free_run(position.x, @velocity.east, end - start)
   (north, ticks_north) = free_run(position.y, @velocity.north, end - start)
@@ -171,6 +199,9 @@ fn Motion.stretch(self, start: Tick, end: Tick) -> Stretch {
 
 // Along one axis, the step that a player really takes, and for how many ticks up to `limit`.
 fn free_run(from: Coordinate, step: Coordinate, limit: Tick) -> (Coordinate, Tick) {
+  claim result.1 <= limit
+  claim every tick in 0..=result.1 { from + result.0 * tick == slid(from, step, tick) }
+
   if stays_inside(from, step, limit) { return (step, limit) }
   room = if step > 0 { world_edge - from } else { world_edge + from }
   if room == 0 { (0, limit) } else { (step, room / step.abs()) }
@@ -178,14 +209,45 @@ fn free_run(from: Coordinate, step: Coordinate, limit: Tick) -> (Coordinate, Tic
 
 // Whether two players come within `range` in the next `ticks`, in which neither path bends.
 fn comes_within(a: Motion, b: Motion, range: Distance, ticks: Tick) -> Bool {
+  proved require a.is_straight(ticks) and b.is_straight(ticks)
+  claim result == any tick in 0..=ticks { are_near_after(a, b, range, tick) }
+
   east = b.velocity.east - a.velocity.east
   north = b.velocity.north - a.velocity.north
   closing = (a.position.x - b.position.x) * east + (a.position.y - b.position.y) * north
-  if closing <= 0 { return a.position.is_within(range, b.position) }
+  prove every tick in 0..=ticks {
+    are_near_after(a, b, range, tick) == (straight_gap(a, b, tick) <= range * range)
+  } by {
+    gap_while_straight(a, b, ticks, tick)
+  }
+
+  if closing <= 0 {
+    prove every tick in 0..=ticks { straight_gap(a, b, 0) <= straight_gap(a, b, tick) } by {
+      draws_apart(a, b, 0, tick)
+    }
+
+    prove are_near_after(a, b, range, 0) == (squared_gap(a.position, b.position) <= range * range)
+    return a.position.is_within(range, b.position)
+  }
 
   // They're closest between this tick and the next.
   closest = min(closing / (east * east + north * north), ticks)
-  [closest, min(closest + 1, ticks)].any(tick => {
-    a.after(tick).position.is_within(range, b.after(tick).position)
-  })
+  next = min(closest + 1, ticks)
+  prove every tick in 0..=closest { straight_gap(a, b, closest) <= straight_gap(a, b, tick) } by {
+    draws_near(a, b, tick, closest)
+  }
+
+  prove every tick in closest + 1..=ticks {
+    straight_gap(a, b, next) <= straight_gap(a, b, tick)
+  } by {
+    draws_apart(a, b, next, tick)
+  }
+
+  is_near_after(a, b, range, closest) or is_near_after(a, b, range, next)
+}
+
+fn is_near_after(a: Motion, b: Motion, range: Distance, ticks: Tick) -> Bool {
+  claim result == are_near_after(a, b, range, ticks)
+
+  a.after(ticks).position.is_within(range, b.after(ticks).position)
 }
