@@ -47,9 +47,31 @@ spec fn shows_everyone(view: [Sighting], known: Roster, here: Point) -> Bool {
     and every at, seen in view { shows(seen, known.peers.value_at(at), known, here) }
 }
 
+// The sender's own report. A search has none, since anyone may have passed it on.
+spec fn own_word(message: Message) -> Report? {
+  match message {
+    :greeting(greeting) => greeting.report
+    :reply(from, _) => from
+    :search(_, _) => none
+  }
+}
+
+spec fn is_word_from(message: Message, player: PlayerId, since: Int, known: Roster) -> Bool {
+  own_word(message) is some(word)
+    and known.accepts(word)
+    and word.player == player
+    and word.tick >= since
+}
+
 fn learn_from(edit known: Roster, message: Message) {
   claim never_goes_back(old known, known)
   claim every player, _ in old known.peers { known.peers.has(player) }
+  claim every player: PlayerId {
+    every since: Int {
+      known.has_heard(player, since)
+        == ((old known).has_heard(player, since) or is_word_from(message, player, since, known))
+    }
+  }
 
   match message {
     :greeting(greeting) => known.learn(greeting.report, :firsthand)
@@ -66,6 +88,15 @@ pub fn Client.update(edit self, now: Tick, motion: Motion, inbox: [Message]) {
   // No live peer is forgotten, however far the client or the peer has gone.
   claim every player, peer in old @known.peers {
     if now - peer.report.tick <= @known.timeout { @known.peers.has(player) }
+  }
+
+  // A peer has been heard from lately just if its own greeting or reply came, now or before.
+  claim every player: PlayerId {
+    every since in now - @known.timeout..=now {
+      @known.has_heard(player, since)
+        == ((old @known).has_heard(player, since)
+          or any message in inbox { is_word_from(message, player, since, @known) })
+    }
   }
 
   // Contacts are chosen from the new position, and a teleport's search is still owed.

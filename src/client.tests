@@ -21,6 +21,17 @@ test "a lone contact is kept at any distance, until it falls silent" {
   expect ann.greet().is_empty()
 }
 
+test "a live lookout isn't dropped for a rumor, until the rumored peer itself is heard" {
+  var bob = client_at(2, 0, standing(500, 0), [word_from(0, 0, standing(0, 0))])
+  introduction =
+    Message.reply(Report { player: 1, tick: 0, motion: standing(900, 0) }, [bob.report()])
+  rumor = each(introduction, bob.search(none)[0].message)
+  var ann = client_at(0, 1, standing(0, 0), [word_from(1, 0, standing(900, 0)), rumor])
+  expect ann.contacts.keys().sorted() == [1, 2]
+  ann.update(2, standing(0, 0), [each(bob.greet()[0].message, word_from(2, 0, standing(500, 0)))])
+  expect ann.contacts.keys() == [2]
+}
+
 test "a known peer becomes a contact when its course brings it into sight" {
   coming = Motion { position: Point { x: 130, y: 0 }, velocity: Velocity { east: -10 } }
   var ann =

@@ -47,6 +47,16 @@ pub spec fn never_goes_back(before: Roster, after: Roster) -> Bool {
   }
 }
 
+// Whether a report that's dated `since` or later has come straight from this player.
+pub spec fn Roster.has_heard(self, player: PlayerId, since: Int) -> Bool {
+  @peers.get(player) is some(peer) and peer.heard is some(tick) and tick >= since
+}
+
+// Whether a report is of another player, and neither too old nor dated in the future.
+pub spec fn Roster.accepts(self, report: Report) -> Bool {
+  report.player != @owner and @now - @timeout <= report.tick <= @now
+}
+
 pub fn Roster.new(owner: PlayerId, timeout: Tick) -> Roster {
   Roster { owner, timeout, now: 0, peers: Map() }
 }
@@ -78,9 +88,22 @@ pub fn Roster.learn(edit self, report: Report, source: Source) {
   }
 
   // Live news of another player is taken in.
-  claim if report.player != @owner and @now - @timeout <= report.tick <= @now {
+  claim if @accepts(report) {
     @peers.get(report.player)?.report == report
       or ((old @peers).get(report.player) is some(held) and held.report.tick >= report.tick)
+  }
+
+  // Only a peer's own word counts as hearing from it, and a delayed one doesn't turn that time
+  // back.
+  claim every player: PlayerId {
+    every since: Int {
+      @has_heard(player, since)
+        == ((old self).has_heard(player, since)
+          or (source is :firsthand
+            and @accepts(report)
+            and report.player == player
+            and report.tick >= since))
+    }
   }
 
   if report.player == @owner or not @is_live(report.tick) { return }

@@ -25,6 +25,14 @@ test "newer gossip replaces a firsthand position, and doesn't confirm the peer" 
   expect not roster.is_confirmed(roster.peers[1])
 }
 
+test "a delayed message doesn't turn back the time at which a peer was heard from" {
+  var roster = roster_at(9)
+  roster.learn(report_of(1, 8, 80), :firsthand)
+  roster.learn(report_of(1, 2, 20), each(Source.all))
+  roster.advance(18)
+  expect roster.is_confirmed(roster.peers[1])
+}
+
 test "a silent peer is forgotten, and gossip doesn't bring it back" {
   var roster = roster_at(5)
   roster.learn(report_of(1, 5, 50), :firsthand)
