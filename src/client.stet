@@ -1,5 +1,5 @@
 // The rules that each client follows. All that it knows of other players comes from its inbox.
-import ./contacts { Sighting, keeps_watch }
+import ./contacts { Sighting, is_wanted, keeps_watch }
 import ./geometry { Distance, Motion, Point, Sector, Tick, squared_gap }
 import ./introductions { Asker, names_all_converging }
 import ./messages { Envelope, Greeting, Message }
@@ -22,9 +22,15 @@ pub type Client {
 }
   claim shows_everyone(@view, @known, @motion.position)
   claim keeps_watch(@contacts, @view, @rules.sight)
+  claim every player in @contacts { is_wanted(player, @view, @rules.sight) }
+  claim @known.timeout == @rules.timeout
   claim every method { never_goes_back(old @known, @known) }
+  claim every method { @rules == old @rules and @known.owner == old @known.owner }
 
 pub fn Client.new(player: PlayerId, motion: Motion, rules: Rules) -> Client {
+  claim result.known.owner == player and result.rules == rules
+  claim result.known.peers.is_empty() and result.is_fresh()
+
   Client { rules, motion, known: Roster(player, rules.timeout) }
 }
 
@@ -63,7 +69,24 @@ spec fn is_word_from(message: Message, player: PlayerId, since: Int, known: Rost
     and word.tick >= since
 }
 
+spec fn carries(message: Message, report: Report) -> Bool {
+  match message {
+    :greeting(greeting) | :search(greeting, _) => report == greeting.report
+    :reply(from, introduced) => report == from or introduced.has(report)
+  }
+}
+
 fn learn_from(edit known: Roster, message: Message) {
+  claim every report: Report {
+    if (old known).is_as_new_as(report) or (carries(message, report) and known.accepts(report)) {
+      known.is_as_new_as(report)
+    }
+  }
+
+  claim every report: Report {
+    if known.holds(report) { (old known).holds(report) or carries(message, report) }
+  }
+
   claim never_goes_back(old known, known)
   claim every player, _ in old known.peers { known.peers.has(player) }
   claim every player: PlayerId {
@@ -88,6 +111,19 @@ pub fn Client.update(edit self, now: Tick, motion: Motion, inbox: [Message]) {
   // No live peer is forgotten, however far the client or the peer has gone.
   claim every player, peer in old @known.peers {
     if now - peer.report.tick <= @known.timeout { @known.peers.has(player) }
+  }
+
+  // Every live report in the inbox is taken in, unless one that's as new is, and none is made up.
+  claim every message in inbox {
+    every report: Report {
+      if carries(message, report) and @known.accepts(report) { @known.is_as_new_as(report) }
+    }
+  }
+
+  claim every report: Report {
+    if @known.holds(report) {
+      (old @known).holds(report) or any message in inbox { carries(message, report) }
+    }
   }
 
   // A peer has been heard from lately just if its own greeting or reply came, now or before.

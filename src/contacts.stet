@@ -74,7 +74,7 @@ pub spec fn is_covered(contacts: Set<PlayerId>, view: [Sighting], peer: Sighting
 }
 
 // Whether the player is in sight, or the nearest in its sector, or the nearest confirmed one there.
-spec fn is_wanted(player: PlayerId, view: [Sighting], sight: Distance) -> Bool {
+pub spec fn is_wanted(player: PlayerId, view: [Sighting], sight: Distance) -> Bool {
   any peer in view {
     peer.report.player == player
       and (peer.squared_distance <= sight * sight or every other in view {

@@ -52,12 +52,23 @@ pub spec fn Roster.has_heard(self, player: PlayerId, since: Int) -> Bool {
   @peers.get(player) is some(peer) and peer.heard is some(tick) and tick >= since
 }
 
+pub spec fn Roster.holds(self, report: Report) -> Bool {
+  @peers.get(report.player)?.report == report
+}
+
+// Whether the player's position is known from this report's tick, or from a later one.
+pub spec fn Roster.is_as_new_as(self, report: Report) -> Bool {
+  @peers.get(report.player) is some(peer) and peer.report.tick >= report.tick
+}
+
 // Whether a report is of another player, and neither too old nor dated in the future.
 pub spec fn Roster.accepts(self, report: Report) -> Bool {
   report.player != @owner and @now - @timeout <= report.tick <= @now
 }
 
 pub fn Roster.new(owner: PlayerId, timeout: Tick) -> Roster {
+  claim result.peers.is_empty()
+
   Roster { owner, timeout, now: 0, peers: Map() }
 }
 
@@ -91,6 +102,11 @@ pub fn Roster.learn(edit self, report: Report, source: Source) {
   claim if @accepts(report) {
     @peers.get(report.player)?.report == report
       or ((old @peers).get(report.player) is some(held) and held.report.tick >= report.tick)
+  }
+
+  // Nothing is made up.
+  claim every held: Report {
+    if @holds(held) { held == report or (old self).holds(held) }
   }
 
   // Only a peer's own word counts as hearing from it, and a delayed one doesn't turn that time
