@@ -108,6 +108,9 @@ fn learn_from(edit known: Roster, message: Message) {
 
 // Moves on to a new tick, reads what has arrived, and chooses contacts again.
 pub fn Client.update(edit self, now: Tick, motion: Motion, inbox: [Message]) {
+  require now >= @known.now
+  claim never panics
+
   // No live peer is forgotten, however far the client or the peer has gone.
   claim every player, peer in old @known.peers {
     if now - peer.report.tick <= @known.timeout { @known.peers.has(player) }
@@ -249,7 +252,9 @@ fn Client.forward(self, greeting: Frozen<Greeting>, gap: Int) -> Envelope? {
 
 // What to send because of a message that the last `update` read.
 pub fn Client.answer(self, message: Message) -> List<Envelope> {
+  claim never panics
   claim if message is :greeting(greeting) | :search(greeting, _)
+      and greeting.report.tick <= @known.now
       and @reply(greeting) is some(reply) {
     result.first() is some(first) and identical(first, reply)
   }
@@ -260,16 +265,17 @@ pub fn Client.answer(self, message: Message) -> List<Envelope> {
     if sent.message is :search(_, next) { message is :search(_, gap) and 0 <= next < gap }
   }
 
+  greeting = match message {
+    :greeting(its) | :search(its, _) => its
+    :reply(_, _) => return []
+  }
+
+  if greeting.report.tick > @known.now { return [] }
   var sent = List<Envelope>()
 
   // Each hop of a search replies, so that the seeker can go on from there if the search is lost.
-  if message is :greeting(greeting) | :search(greeting, _) and @reply(greeting) is some(reply) {
-    sent.push(reply)
-  }
-
-  if message is :search(greeting, gap) and @forward(greeting, gap) is some(onward) {
-    sent.push(onward)
-  }
+  if @reply(greeting) is some(reply) { sent.push(reply) }
+  if message is :search(_, gap) and @forward(greeting, gap) is some(onward) { sent.push(onward) }
 
   sent
 }

@@ -123,3 +123,12 @@ test "a search ends, even if two peers each think that the other is nearer" {
   expect from_ann.map(sent => sent.to) == [0, 2]
   expect bob.answer(from_ann[1].message).map(sent => sent.to) == [0]
 }
+
+test "a greeting or a search that's dated in the future is ignored" {
+  future = each(6, geometry.max_tick)
+  var bob = client_at(1, future, standing(5, 5), [word_from(0, future, standing(0, 0))])
+  message = each(bob.greet()[0].message, bob.search(none)[0].message)
+  ann = client_at(0, 5, standing(0, 0), [word_from(2, 5, standing(5, 6)), message])
+  expect ann.contacts.keys() == [2]
+  expect ann.answer(message).is_empty()
+}
