@@ -1,7 +1,7 @@
 // The rules that each client follows. All that it knows of other players comes from its inbox.
 import ./contacts { Sighting, is_wanted, keeps_watch }
 import ./geometry { Distance, Motion, Point, Sector, Tick, squared_gap }
-import ./introductions { Asker, names_all_converging }
+import ./introductions { Asker }
 import ./messages { Envelope, Greeting, Message }
 import ./roster { Peer, PlayerId, Report, Roster, never_goes_back }
 
@@ -149,6 +149,15 @@ pub fn Client.update(edit self, now: Tick, motion: Motion, inbox: [Message]) {
   @contacts = contacts.choose(@view, @rules.sight)
 }
 
+spec fn Client.is_own(self, report: Report) -> Bool {
+  report.player == @known.owner and report.tick == @known.now and report.motion == @motion
+}
+
+// A neighbor goes by this to tell who is converging with the client, and whom it has already.
+spec fn Client.is_told_by(self, greeting: Greeting) -> Bool {
+  @is_own(greeting.report) and greeting.contacts == @contacts
+}
+
 fn Client.report(self) -> Report {
   Report { player: @known.owner, tick: @known.now, motion: @motion }
 }
@@ -164,6 +173,7 @@ fn Client.greeting(self) -> Frozen<Greeting> {
 
 pub fn Client.greet(self) -> List<Envelope> {
   claim result.map(envelope => envelope.to) == @contacts.keys()
+  claim every sent in result { sent.message is :greeting(its) and @is_told_by(its) }
 
   greeting = @greeting()
   @contacts.keys().map(to => Envelope { to, message: :greeting(greeting) })
@@ -173,25 +183,78 @@ fn Client.asker(self, greeting: Greeting) -> Asker {
   Asker { greeting, motion: greeting.report.motion_at(@known.now) }
 }
 
-fn Client.reply(self, greeting: Greeting) -> Envelope? {
-  // The neighbor is told of everyone here whose path converges with its own, and whom it lacks.
-  claim match result {
-    some(Envelope { to, message: :reply(_, told) }) =>
-      to == greeting.report.player and @tells_all(greeting, told)
+// Whether two players who keep their reported courses are in sight now, or within the lookahead.
+spec fn Client.will_meet(self, one: Report, other: Report) -> Bool {
+  any tick in @known.now..=@known.now + @rules.lookahead {
+    squared_gap(one.position_at(tick), other.position_at(tick)) <= @rules.sight * @rules.sight
+  }
+}
+
+// The greeter is told of everyone known here who will meet it, and who isn't its contact yet.
+spec fn Client.tells_all(self, greeting: Greeting, told: [Report]) -> Bool {
+  every player, peer in @known.peers {
+    if player != greeting.report.player
+        and not greeting.contacts.has(player)
+        and @will_meet(greeting.report, peer.report) {
+      told.has(peer.report)
+    }
+  }
+}
+
+// Whether `sent` will do as the reply to a greeting. Others' reports are passed on just as they
+// are, and only a contact, who is greeted anyway, may go without a reply.
+spec fn Client.is_reply_to(self, greeting: Greeting, sent: Envelope?) -> Bool {
+  match sent {
+    some(Envelope { to, message: :reply(from, told) }) => to == greeting.report.player
+      and @is_own(from)
+      and @tells_all(greeting, told)
+      and every report in told { @known.holds(report) }
     some(_) => false
     none => @contacts.has(greeting.report.player) and @tells_all(greeting, [])
   }
+}
+
+proof fn meeting_is_seen(client: Client, one: Report, other: Report, a: Motion, b: Motion) {
+  require one.tick <= client.known.now, other.tick <= client.known.now
+  require a == Motion { ..one.motion, position: one.position_at(client.known.now) }
+  require b == Motion { ..other.motion, position: other.position_at(client.known.now) }
+  claim if client.will_meet(one, other) {
+    any tick in 0..=client.rules.lookahead {
+      geometry.are_near_after(a, b, client.rules.sight, tick)
+    }
+  }
+
+  spec now = client.known.now
+  prove every tick in now..=now + client.rules.lookahead {
+    geometry.are_near_after(a, b, client.rules.sight, tick - now)
+      == (squared_gap(one.position_at(tick), other.position_at(tick))
+        <= client.rules.sight * client.rules.sight)
+  } by {
+    geometry.stages_add_up(one.motion, now - one.tick, tick - now)
+    geometry.stages_add_up(other.motion, now - other.tick, tick - now)
+  }
+}
+
+fn Client.reply(self, greeting: Greeting) -> Envelope? {
+  proved require greeting.report.tick <= @known.now
+  claim @is_reply_to(greeting, result)
 
   to = greeting.report.player
-  introduced = introductions.choose(@view, @asker(greeting), @rules.sight, @rules.lookahead)
+  asker = @asker(greeting)
+  introduced = introductions.choose(@view, asker, @rules.sight, @rules.lookahead)
+  prove every seen in @view {
+    if asker.lacks(seen.report) and @will_meet(greeting.report, seen.report) {
+      introduced.has(seen.report)
+    }
+  } by {
+    meeting_is_seen(self, greeting.report, seen.report, asker.motion, seen.motion)
+  }
+
+  prove every at in 0..@view.size { @view[at].report == @known.peers.value_at(at).report }
 
   // A contact is greeted anyway, but one who is watching from afar needs a sign of life.
   if introduced.is_empty() and @contacts.has(to) { return none }
   Envelope { to, message: :reply(@report(), introduced) }
-}
-
-spec fn Client.tells_all(self, greeting: Greeting, told: [Report]) -> Bool {
-  names_all_converging(told, @view, @asker(greeting), @rules.sight, @rules.lookahead)
 }
 
 // The next `update` gives the new position. Old contacts stay, as lookouts and as a way to search.
@@ -217,7 +280,7 @@ pub fn Client.is_search_due(self) -> Bool {
 pub fn Client.search(edit self, entry: PlayerId?) -> List<Envelope> {
   claim result.is_empty() == (entry is none and @view.is_empty())
   claim every sent in result {
-    sent.message is :search(greeting, _) and greeting.report == @report()
+    sent.message is :search(greeting, _) and @is_told_by(greeting)
   }
 
   @last_search = @known.now
@@ -254,9 +317,8 @@ fn Client.forward(self, greeting: Frozen<Greeting>, gap: Int) -> Envelope? {
 pub fn Client.answer(self, message: Message) -> List<Envelope> {
   claim never panics
   claim if message is :greeting(greeting) | :search(greeting, _)
-      and greeting.report.tick <= @known.now
-      and @reply(greeting) is some(reply) {
-    result.first() is some(first) and identical(first, reply)
+      and greeting.report.tick <= @known.now {
+    @is_reply_to(greeting, result.first()) or @is_reply_to(greeting, none)
   }
 
   // A search never multiplies, and its gap shrinks at each hop, so it ends.

@@ -72,6 +72,17 @@ test "a neighbor introduces a player who will be in sight within the lookahead" 
   expect introduced_by_neighbor([heading_east(101, each(0, 5))]).is_empty()
 }
 
+test "a neighbor carries both players forward from their reports, which may differ in age" {
+  // At tick 8, Ann should be at 80 and Bob at `x - 50`. They close 300 more within the lookahead.
+  x = each(530, 531)
+  greeting =
+    client_at(0, 0, heading_east(0, 10), [word_from(1, 0, standing(200, 0))]).greet()[0].message
+  bob = Report { player: 2, tick: 3, motion: heading_east(x, -10) }
+  cy = client_at(1, 8, standing(200, 0), [greeting, :reply(bob, [])])
+  told = cy.answer(greeting).map(sent => sent.message)
+  expect told == if x == 530 { [:reply(cy.report(), [bob])] } else { [] }
+}
+
 test "a neighbor introduces just the nearest player in an empty sector" {
   expect introduced_by_neighbor([standing(0, 900), standing(0, 500), standing(0, 700)]) == [3]
 }

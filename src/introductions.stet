@@ -48,6 +48,9 @@ pub spec fn names_all_converging(
 
 pub fn choose(view: [Sighting], asker: Asker, sight: Distance, lookahead: Tick) -> List<Report> {
   claim names_all_converging(result, view, asker, sight, lookahead)
+  claim every report in result {
+    any peer in view { peer.report == report }
+  }
 
   var introduced = converging(view, asker, sight, lookahead)
   for report in better_lookouts(view, asker) { introduced.push_unique(report) }
