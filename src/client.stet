@@ -264,7 +264,8 @@ pub fn Client.teleport(edit self) {
   @last_search = none
 }
 
-spec fn Client.is_fresh(self) -> Bool { @last_search is none }
+pub spec fn Client.is_fresh(self) -> Bool { @last_search is none }
+pub spec fn Client.has_searched_at(self, now: Tick) -> Bool { @last_search == now }
 
 pub fn Client.is_search_due(self) -> Bool {
   claim if @is_fresh() { result }
@@ -279,8 +280,20 @@ pub fn Client.is_search_due(self) -> Bool {
 // Starts a search at the nearest known peer, and at `entry`, which is any player who is online.
 pub fn Client.search(edit self, entry: PlayerId?) -> List<Envelope> {
   claim result.is_empty() == (entry is none and @view.is_empty())
+  claim @has_searched_at(@known.now) and @known.now == old @known.now
+  claim if entry is some(player) {
+    any sent in result { sent.to == player }
+  }
+
+  claim every peer in @view {
+    any nearest in @view {
+      nearest.squared_distance <= peer.squared_distance and result[0].to == nearest.report.player
+    }
+  }
+
+  // A new search isn't held back by how near an earlier one came.
   claim every sent in result {
-    sent.message is :search(greeting, _) and @is_told_by(greeting)
+    sent.message is :search(greeting, gap) and @is_told_by(greeting) and gap == Int.max_value()
   }
 
   @last_search = @known.now
@@ -294,14 +307,51 @@ pub fn Client.search(edit self, entry: PlayerId?) -> List<Envelope> {
   starts.map(to => Envelope { to, message: :search(greeting, Int.max_value()) })
 }
 
+// A search goes on unchanged to the known peer who is nearest to the seeker. It only stops if
+// nobody is nearer than both this client and `gap`.
+spec fn Client.is_next_hop(self, greeting: Frozen<Greeting>, gap: Int, sent: Envelope?) -> Bool {
+  seeker = greeting.report
+  match sent {
+    some(Envelope { to, message: :search(passed, left) }) => identical(passed, greeting)
+      and to != seeker.player
+      and left < squared_gap(seeker.motion.position, @motion.position)
+      and is_nobody_nearer(@view, seeker, left)
+      and any peer in @view {
+        peer.report.player == to
+          and squared_gap(seeker.motion.position, peer.motion.position) == left
+      }
+    some(_) => false
+    none => is_nobody_nearer(
+      @view,
+      seeker,
+      min(gap, squared_gap(seeker.motion.position, @motion.position)),
+    )
+  }
+}
+
+spec fn is_nobody_nearer(view: [Sighting], seeker: Report, gap: Int) -> Bool {
+  every peer in view {
+    peer.report.player == seeker.player
+      or squared_gap(seeker.motion.position, peer.motion.position) >= gap
+  }
+}
+
 fn Client.forward(self, greeting: Frozen<Greeting>, gap: Int) -> Envelope? {
   claim if result is some(sent) { sent.message is :search(_, left) and 0 <= left < gap }
+  claim @is_next_hop(greeting, gap, result)
 
   seeker = greeting.report
   target = seeker.motion.position
   var next: PlayerId? = none, least = min(gap, target.squared_distance(@motion.position))
-  for peer in @view {
-    invariant least <= gap and (next is none or 0 <= least < gap)
+  spec limit = least
+  for at, peer in @view {
+    invariant if next is none { least == limit } else { 0 <= least < limit }
+    invariant is_nobody_nearer(@view[..at], seeker, least)
+    invariant if next is some(to) {
+      to != seeker.player and any held in @view {
+        held.report.player == to and squared_gap(target, held.motion.position) == least
+      }
+    }
 
     distance = target.squared_distance(peer.motion.position)
     if peer.report.player != seeker.player and distance < least {
@@ -319,6 +369,15 @@ pub fn Client.answer(self, message: Message) -> List<Envelope> {
   claim if message is :greeting(greeting) | :search(greeting, _)
       and greeting.report.tick <= @known.now {
     @is_reply_to(greeting, result.first()) or @is_reply_to(greeting, none)
+  }
+
+  claim if message is :search(greeting, gap) and greeting.report.tick <= @known.now {
+    @is_next_hop(greeting, gap, result.last()) or @is_next_hop(greeting, gap, none)
+  }
+
+  // Answers can't echo back and forth, since none is a greeting and a reply gets no answer.
+  claim every sent in result {
+    sent.message is not :greeting(_) and message is not :reply(_, _)
   }
 
   // A search never multiplies, and its gap shrinks at each hop, so it ends.

@@ -143,3 +143,11 @@ test "a greeting or a search that's dated in the future is ignored" {
   expect ann.contacts.keys() == [2]
   expect ann.answer(message).is_empty()
 }
+
+test "a search is passed to the peer who is nearest to the seeker, and never to the seeker" {
+  var seeker = client_at(0, 0, standing(0, 0), [])
+  search = seeker.search(1)[0].message
+  peers = [word_from(2, 0, standing(800, 0)), word_from(3, 0, standing(0, 300))]
+  ann = client_at(1, 0, standing(900, 0), peers + [search, word_from(4, 0, standing(400, 0))])
+  expect ann.answer(search).map(sent => sent.to) == [0, 3]
+}
