@@ -4,6 +4,7 @@ import ./client { Client, Rules }
 import ./encounters { Arrival, Encounter, Presence, Referee }
 import ./geometry { Motion, Point, Tick }
 import ./lobby { Lobby }
+import ./messages { Message }
 import ./network { Network }
 import ./roster { PlayerId }
 import ./script { Action, Script }
@@ -50,6 +51,10 @@ fn World.new(plan: Script, seed: Int) -> World {
   }
 }
 
+spec fn World.owes_search(self, id: PlayerId) -> Bool {
+  @online.get(id) is some(player) and player.client.is_fresh()
+}
+
 fn World.move_players(edit self) {
   for _, edit player in @online {
     player.motion = player.motion.after(1)
@@ -67,6 +72,12 @@ fn World.join(edit self, id: PlayerId, position: Point, roaming: Roaming?) {
 }
 
 fn World.apply(edit self, action: Action) {
+  // A join or a teleport makes a search due, and only a disconnect takes that back.
+  claim if action is :join(id, _) | :join_crowd(id, _) | :teleport(id, _) { @owes_search(id) }
+  claim every id: PlayerId {
+    if (old self).owes_search(id) and action != :disconnect(id) { @owes_search(id) }
+  }
+
   match action {
     :join(id, position) => @join(id, position, none)
     :join_crowd(id, roaming) => {
@@ -92,16 +103,37 @@ fn World.apply(edit self, action: Action) {
   }
 }
 
+// One client's turn. Returns whether it started a search.
+fn Player.act(
+  edit self,
+  id: PlayerId,
+  now: Tick,
+  inbox: [Message],
+  edit network: Network,
+  edit lobby: Lobby,
+) -> Bool {
+  claim if (old self).client.is_fresh() { result and @client.has_searched_at(now) }
+  claim after Client.search(_, _) returned sent { Network.send(envelopes: sent) called }
+
+  @client.update(now, @motion, inbox)
+  network.send(now, id, @client.greet())
+  for message in inbox { network.send(now, id, @client.answer(message)) }
+  if not @client.is_search_due() { return false }
+  network.send(now, id, @client.search(lobby.entry_for(id)))
+  true
+}
+
 fn World.run_clients(edit self, now: Tick) {
+  // Each search that's owed starts at this tick.
+  claim every id: PlayerId {
+    if (old self).owes_search(id) {
+      @online.get(id) is some(player) and player.client.has_searched_at(now)
+    }
+  }
+
   inboxes = @network.deliver(now)
   for id, edit player in @online {
-    player.client.update(now, player.motion, inboxes[id])
-    @network.send(now, id, player.client.greet())
-    for message in inboxes[id] { @network.send(now, id, player.client.answer(message)) }
-    if player.client.is_search_due() {
-      @searches += 1
-      @network.send(now, id, player.client.search(@lobby.entry_for(id)))
-    }
+    if player.act(id, now, inboxes[id], edit @network, edit @lobby) { @searches += 1 }
   }
 }
 

@@ -145,3 +145,19 @@ test "in a settled crowd where nobody turns, every introduction is on time" {
   found = played(text, 1).encounters
   expect found.size > 50 and found.all(each => each.outcome() is :on_time)
 }
+
+test "a join or a teleport starts one search, at that very tick" (seed: Int) {
+  text = "recheck 0\ntimeout 400\nticks 31\n0 join ann 0 0\n0 join bob 900 0\n"
+  expect played(text, seed).searches == 2
+  expect played("{text}30 teleport ann {each(0, 5, 9000)} 0", seed).searches == 3
+  expect played("{text}30 teleport * 5 5\n30 walk ann 1 1", seed).searches == 4
+  expect played("{text}30 disconnect ann\n30 join ann 0 0", seed).searches == 3
+}
+
+// A search takes a tick for each of at most 19 hops, and then there's a reply. Asking one lookout
+// after another would take two ticks for each.
+test "a teleport's search beats asking one lookout after another" {
+  text = "{row()}recheck 0\nlatency 1 1\nticks 250\n200 teleport p0 5700 50"
+  [meeting] = played(text, each(0..10)).encounters else panic("only p19 is in sight")
+  expect meeting.delay is some(delay) and delay <= 20
+}
