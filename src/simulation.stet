@@ -137,13 +137,38 @@ fn World.run_clients(edit self, now: Tick) {
   }
 }
 
+spec fn counts_tick(before: Connections, after: Connections, contacts: Int) -> Bool {
+  after.ticks == before.ticks + 1
+    and after.total == before.total + contacts
+    and after.peak == max(before.peak, contacts)
+}
+
 fn World.keep_score(edit self, now: Tick) {
+  // Each player who is online has this tick's contacts counted once, and nobody else has any.
+  claim @connections.size == old @connections.size
+  claim every id, before in old @connections {
+    if @online.get(id) is some(player) {
+      counts_tick(before, @connections[id], player.client.contacts.size)
+    } else {
+      @connections[id] == before
+    }
+  }
+
   present = @online.map((id, player) => {
     Presence { player: id, position: player.motion.position, arrival: player.arrival }
   })
 
   @referee.observe(now, present, (from, to) => @online[from].client.contacts.has(to))
   for id, player in @online {
+    invariant @connections.size == old @connections.size
+    invariant every other, before in old @connections {
+      if @online.get(other) is some(done) and not _rest.has(other) {
+        counts_tick(before, @connections[other], done.client.contacts.size)
+      } else {
+        @connections[other] == before
+      }
+    }
+
     edit counts = @connections[id]
     counts.ticks += 1
     counts.total += player.client.contacts.size

@@ -161,3 +161,120 @@ test "a teleport's search beats asking one lookout after another" {
   [meeting] = played(text, each(0..10)).encounters else panic("only p19 is in sight")
   expect meeting.delay is some(delay) and delay <= 20
 }
+
+// A model of a whole run's results. It moves the players itself, and only asks the simulator who
+// has whom as a contact, by playing the script up to each tick in turn.
+type Act =
+  | place(Who, Spot, Spot)
+  | steer(Who, Spot, Spot)
+  | leave(Who)
+  | lose(network.Percent)
+  | rest
+
+data Body { x: Int, y: Int, east: Int = 0, north: Int = 0, arrival: Arrival }
+
+// Who is online at one tick, and their contacts.
+data Frame { bodies: Map<PlayerId, Body>, contacts: List<List<PlayerId>?> }
+
+type Stage { script: Text, ids: Map<Int, PlayerId> = Map(), bodies: Map<PlayerId, Body> = Map() }
+
+fn Stage.perform(edit self, now: Int, act: Act) {
+  match act {
+    :place(who, x, y) => {
+      id = @ids.get_or_insert(who, @ids.size)
+      verb = if @bodies.has(id) { "teleport" } else { "join" }
+      is_new = @bodies.get(id) is none or @bodies[id].arrival is :join
+      @bodies[id] = Body { x: 30 * x, y: 40 * y, arrival: if is_new { :join } else { :teleport } }
+      @script += "{now} {verb} p{id} {30 * x} {40 * y}\n"
+    }
+    :steer(who, east, north) => if @ids.get(who) is some(id) and @bodies.has(id) {
+      @bodies[id] = Body { ..@bodies[id], east: 10 * east, north: 10 * north }
+      @script += "{now} walk p{id} {10 * east} {10 * north}\n"
+    }
+    :leave(who) => if @ids.get(who) is some(id) and @bodies.swap_remove(id) is not none {
+      @script += "{now} disconnect p{id}\n"
+    }
+    :lose(percent) => @script += "{now} loss {percent}\n"
+    :rest => {}
+  }
+}
+
+fn Stage.play_tick(edit self, now: Int, acts: [Act], seed: Int) -> Frame {
+  for _, edit body in @bodies {
+    body = Body { ..body, x: body.x + body.east, y: body.y + body.north, arrival: :walk }
+  }
+
+  for act in acts { @perform(now, act) }
+  so_far = played("{@script}ticks {now + 1}", seed)
+  Frame { bodies: @bodies, contacts: so_far.connections.map(each => each.at_end) }
+}
+
+fn Frame.contacts_of(self, id: PlayerId) -> List<PlayerId> {
+  @contacts[id] else panic("the simulator has a player offline who should be online")
+}
+
+fn Frame.can_see(self, a: PlayerId, b: PlayerId) -> Bool {
+  @bodies.get(a) is some(one)
+    and @bodies.get(b) is some(two)
+    and (one.x - two.x).pow(2) + (one.y - two.y).pow(2) <= 100 * 100
+}
+
+fn modeled_connections(frames: [Frame], id: PlayerId) -> Connections {
+  sizes = frames.filter(frame => frame.bodies.has(id)).map(frame => frame.contacts_of(id).size)
+  end = frames[frames.size - 1]
+  Connections {
+    ticks: sizes.size,
+    total: sizes.sum(),
+    peak: sizes.max() else 0,
+    at_end: if end.bodies.has(id) { end.contacts_of(id) } else { none },
+  }
+}
+
+fn modeled_encounters(frames: [Frame], a: PlayerId, b: PlayerId) -> List<Encounter> {
+  var found = List<Encounter>()
+  seen = frames.map(frame => frame.can_see(a, b))
+  for start, first in frames {
+    if not seen[start] or (start > 0 and seen[start - 1]) { continue }
+    ticks = seen[start..].find(false) else (frames.size - start)
+    delay = frames[start..start + ticks].find_where(
+      frame => frame.contacts_of(a).has(b) and frame.contacts_of(b).has(a)
+    )
+    cause: Arrival = match (first.bodies[a].arrival, first.bodies[b].arrival) {
+      (:join, _) | (_, :join) => :join
+      (:teleport, _) | (_, :teleport) => :teleport
+      (:walk, :walk) => :walk
+    }
+
+    found.push(Encounter { pair: (a, b), cause, start, ticks, delay })
+  }
+
+  found
+}
+
+test "a run's connection counts and encounters agree with a model" (
+  acts: [[Act; 3]; 20],
+  seed: Int,
+) {
+  var stage = Stage { script: "timeout 5\nrecheck 4\n" }, frames = List<Frame>()
+  for now, each in acts { frames.push(stage.play_tick(now, each, seed)) }
+  results = played("{stage.script}ticks {acts.size}", seed)
+  players = stage.ids.size
+  expect results.connections == List.filled_by(players, id => modeled_connections(frames, id))
+
+  var expected = List<Encounter>()
+  for a in 0..players {
+    for b in a + 1..players { expected += modeled_encounters(frames, a, b) }
+  }
+
+  expect results.encounters.sorted_by(each => each.pair) == expected
+}
+
+test "a player's connections are the contacts it chose, over the ticks for which it was online" {
+  // Ann's search reaches Bob at tick 1, and his reaches her. She last hears of him from tick 9, and
+  // so forgets him at tick 15. He is back at tick 18, and she hears of it at tick 19.
+  text = "latency 1 1\ntimeout 5\nticks 20\n0 join ann 0 0\n0 join bob 9 0\n10 disconnect bob\n18 join bob 0 9"
+  expect played(text, 1).connections == [
+    Connections { ticks: 20, total: 15, peak: 1, at_end: [1] },
+    Connections { ticks: 12, total: 10, peak: 1, at_end: [0] },
+  ]
+}
