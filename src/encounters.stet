@@ -50,7 +50,68 @@ spec fn carries_on(before: Encounter, after: Encounter) -> Bool {
     and (before.delay is none or after.delay == before.delay)
 }
 
-pub fn Referee.new(sight: Distance) -> Referee { Referee { sight } }
+pub fn Referee.new(sight: Distance) -> Referee {
+  claim result.is_ready_for(0)
+
+  Referee { sight }
+}
+
+spec fn are_in_sight(a: Presence, b: Presence, sight: Distance) -> Bool {
+  a.player != b.player and squared_gap(a.position, b.position) <= sight * sight
+}
+
+spec fn pair_of(a: Presence, b: Presence) -> Pair {
+  (min(a.player, b.player), max(a.player, b.player))
+}
+
+spec fn is_in_sight(pair: Pair, online: [Presence], sight: Distance) -> Bool {
+  any a in online {
+    any b in online { are_in_sight(a, b, sight) and pair_of(a, b) == pair }
+  }
+}
+
+pub spec fn are_distinct(online: [Presence]) -> Bool {
+  every i in 0..online.size {
+    every j in i + 1..online.size { online[i].player != online[j].player }
+  }
+}
+
+// Whether every encounter that's going on has been counted up to the tick before `now`.
+pub spec fn Referee.is_ready_for(self, now: Int) -> Bool {
+  every _, at in @ongoing { @encounters[at].start + @encounters[at].ticks == now }
+}
+
+// Whether the pair has an encounter that includes `now`. It's the one that the pair had at the last
+// tick, if there was one, and its delay ends when the two are first connected.
+spec fn counts(
+  before: Referee,
+  ongoing: Map<Pair, Size>,
+  encounters: [Encounter],
+  pair: Pair,
+  now: Tick,
+  is_connected: Bool,
+) -> Bool {
+  at = ongoing.get(pair) else return false
+  if at >= encounters.size { return false }
+  each = encounters[at]
+  earlier: Int? = if before.ongoing.has(pair) {
+    before.encounters[before.ongoing[pair]].delay
+  } else {
+    none
+  }
+
+  each.start + each.ticks == now + 1
+    and (if before.ongoing.get(pair) is some(was) {
+      at == was
+    } else {
+      at >= before.encounters.size and each.start == now
+    })
+    and (if earlier is none and is_connected {
+      each.delay is some(delay) and each.start + delay == now
+    } else {
+      each.delay == earlier
+    })
+}
 
 // Call this once for each tick, in order, with the players who are online.
 pub fn Referee.observe(
@@ -59,7 +120,59 @@ pub fn Referee.observe(
   online: [Presence],
   has_contact: fn(PlayerId, PlayerId) -> Bool,
 ) {
-  for (pair, cause) in pairs_in_sight(online, @sight) {
+  proved require @is_ready_for(now) and are_distinct(online)
+  claim @is_ready_for(now + 1)
+
+  // The pairs in sight are counted once each, and no other encounter is added or changed.
+  claim every pair: Pair {
+    if is_in_sight(pair, online, @sight) {
+      counts(
+        old self,
+        @ongoing,
+        @encounters,
+        pair,
+        now,
+        has_contact(pair.0, pair.1) and has_contact(pair.1, pair.0),
+      )
+    } else {
+      not @ongoing.has(pair)
+    }
+  }
+
+  claim every at, each in @encounters {
+    @ongoing.get(each.pair) == at or (old @encounters).get(at) == each
+  }
+
+  found = pairs_in_sight(online, @sight)
+  for done, (pair, cause) in found {
+    invariant every its, at in @ongoing { at < @encounters.size and @encounters[at].pair == its }
+    invariant @encounters.size >= old @encounters.size
+      and every at, before in old @encounters { carries_on(before, @encounters[at]) }
+    invariant every its: Pair {
+      if lists(found[..done], its) {
+        counts(
+          old self,
+          @ongoing,
+          @encounters,
+          its,
+          now,
+          has_contact(its.0, its.1) and has_contact(its.1, its.0),
+        )
+      } else {
+        @ongoing.get(its) == (old @ongoing).get(its)
+      }
+    }
+
+    invariant every at, each in @encounters {
+      (lists(found[..done], each.pair) and @ongoing.get(each.pair) == at)
+        or (old @encounters).get(at) == each
+    }
+
+    prove not lists(found[..done], pair)
+    prove every its: Pair {
+      lists(found[..done + 1], its) == (its == pair or lists(found[..done], its))
+    }
+
     at = @ongoing.get_or_insert(pair, @encounters.size)
     if at == @encounters.size { @encounters.push(Encounter { pair, cause, start: now }) }
     edit encounter = @encounters[at]
@@ -73,16 +186,33 @@ pub fn Referee.observe(
   @ongoing.retain((_, at) => @encounters[at].start + @encounters[at].ticks > now)
 }
 
-spec fn are_in_sight(a: Presence, b: Presence, sight: Distance) -> Bool {
-  a.player != b.player and squared_gap(a.position, b.position) <= sight * sight
-}
-
-spec fn pair_of(a: Presence, b: Presence) -> Pair {
-  (min(a.player, b.player), max(a.player, b.player))
-}
-
 spec fn lists(pairs: [(Pair, Arrival)], pair: Pair) -> Bool {
   any found in pairs { found.0 == pair }
+}
+
+spec fn has_no_repeats(pairs: [(Pair, Arrival)]) -> Bool {
+  every i in 0..pairs.size {
+    every j in i + 1..pairs.size { pairs[i].0 != pairs[j].0 }
+  }
+}
+
+// Whether `pairs` has just those in sight whose western player comes before `at`, or is at `at`
+// with its eastern one before `end`.
+spec fn is_swept(
+  pairs: [(Pair, Arrival)],
+  sorted: [Presence],
+  sight: Distance,
+  at: Int,
+  end: Int,
+) -> Bool {
+  has_no_repeats(pairs)
+    and (every i in 0..sorted.size {
+      every j in i + 1..sorted.size {
+        lists(pairs, pair_of(sorted[i], sorted[j]))
+          == ((i < at or (i == at and j < end)) and are_in_sight(sorted[i], sorted[j], sight))
+      }
+    })
+    and every found in pairs { is_in_sight(found.0, sorted, sight) }
 }
 
 proof fn strip_is_wide_enough(a: Presence, b: Presence, sight: Distance) {
@@ -91,33 +221,18 @@ proof fn strip_is_wide_enough(a: Presence, b: Presence, sight: Distance) {
 
 // Sweeps from west to east, so that each player is only compared with those in a narrow strip.
 fn pairs_in_sight(online: [Presence], sight: Distance) -> List<(Pair, Arrival)> {
-  claim every a in online {
-    every b in online {
-      if are_in_sight(a, b, sight) { lists(result, pair_of(a, b)) }
-    }
-  }
+  proved require are_distinct(online)
+  claim has_no_repeats(result)
+  claim every pair: Pair { lists(result, pair) == is_in_sight(pair, online, sight) }
 
   sorted = online.sorted_by(each => each.position.x)
+  prove are_distinct(sorted)
   var pairs = List<(Pair, Arrival)>()
   for at, west in sorted {
-    invariant every i in 0..at {
-      every j in i + 1..sorted.size {
-        if are_in_sight(sorted[i], sorted[j], sight) { lists(pairs, pair_of(sorted[i], sorted[j])) }
-      }
-    }
+    invariant is_swept(pairs, sorted, sight, at, 0)
 
     for step, east in sorted[at + 1..] {
-      invariant every i in 0..at {
-        every j in i + 1..sorted.size {
-          if are_in_sight(sorted[i], sorted[j], sight) {
-            lists(pairs, pair_of(sorted[i], sorted[j]))
-          }
-        }
-      }
-
-      invariant every j in at + 1..at + 1 + step {
-        if are_in_sight(west, sorted[j], sight) { lists(pairs, pair_of(west, sorted[j])) }
-      }
+      invariant is_swept(pairs, sorted, sight, at, at + 1 + step)
 
       if east.position.x - west.position.x > sight {
         prove every j in at + 1 + step..sorted.size {

@@ -144,6 +144,9 @@ spec fn counts_tick(before: Connections, after: Connections, contacts: Int) -> B
 }
 
 fn World.keep_score(edit self, now: Tick) {
+  proved require @referee.is_ready_for(now)
+  claim @referee.is_ready_for(now + 1)
+
   // Each player who is online has this tick's contacts counted once, and nobody else has any.
   claim @connections.size == old @connections.size
   claim every id, before in old @connections {
@@ -179,6 +182,8 @@ fn World.keep_score(edit self, now: Tick) {
 pub fn run(plan: Script, seed: Int) -> Results {
   var world = World(plan, seed), next_event = 0
   for now in 0..plan.settings.ticks {
+    invariant world.referee.is_ready_for(now)
+
     world.move_players()
     while plan.events.get(next_event) is some(event) and event.tick == now {
       world.apply(event.action)
