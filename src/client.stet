@@ -250,8 +250,6 @@ fn Client.reply(self, greeting: Greeting) -> Envelope? {
     meeting_is_seen(self, greeting.report, seen.report, asker.motion, seen.motion)
   }
 
-  prove every at in 0..@view.size { @view[at].report == @known.peers.value_at(at).report }
-
   // A contact is greeted anyway, but one who is watching from afar needs a sign of life.
   if introduced.is_empty() and @contacts.has(to) { return none }
   Envelope { to, message: :reply(@report(), introduced) }

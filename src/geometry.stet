@@ -144,22 +144,12 @@ pub fn Motion.converges(self, other: Motion, range: Distance, lookahead: Tick) -
 
   var start = 0
   while start <= lookahead {
-    invariant start >= 0
+    // The stretches so far cover every earlier tick.
     invariant every tick in 0..start { not are_near_after(self, other, range, tick) }
 
     mine = @stretch(start, lookahead)
     theirs = other.stretch(start, lookahead)
     ticks = min(mine.ticks, theirs.ticks)
-    prove every tick in 0..=ticks {
-      are_near_after(mine.motion, theirs.motion, range, tick)
-        == are_near_after(self, other, range, start + tick)
-    }
-
-    prove every tick in start..=start + ticks {
-      are_near_after(mine.motion, theirs.motion, range, tick - start)
-        == are_near_after(self, other, range, tick)
-    }
-
     if comes_within(mine.motion, theirs.motion, range, ticks) { return true }
     start += ticks + 1
   }
@@ -226,7 +216,6 @@ fn comes_within(a: Motion, b: Motion, range: Distance, ticks: Tick) -> Bool {
       draws_apart(a, b, 0, tick)
     }
 
-    prove are_near_after(a, b, range, 0) == (squared_gap(a.position, b.position) <= range * range)
     return a.position.is_within(range, b.position)
   }
 

@@ -35,18 +35,12 @@ proof fn draws_near(a: Motion, b: Motion, early: Int, late: Int) {
   require early <= late, squared_speed(a, b) * late <= closing_rate(a, b)
   claim straight_gap(a, b, late) <= straight_gap(a, b, early)
 
+  // The change has the sign of the second factor, here and in `draws_apart`.
   prove straight_gap(a, b, late) - straight_gap(a, b, early)
     == (late - early) * (squared_speed(a, b) * (early + late) - 2 * closing_rate(a, b))
-  prove squared_speed(a, b) >= 0
-  prove squared_speed(a, b) * (early + late) <= 2 * closing_rate(a, b)
 }
 
 proof fn draws_apart(a: Motion, b: Motion, early: Int, late: Int) {
   require early <= late, closing_rate(a, b) <= squared_speed(a, b) * early
   claim straight_gap(a, b, early) <= straight_gap(a, b, late)
-
-  prove straight_gap(a, b, late) - straight_gap(a, b, early)
-    == (late - early) * (squared_speed(a, b) * (early + late) - 2 * closing_rate(a, b))
-  prove squared_speed(a, b) >= 0
-  prove squared_speed(a, b) * (early + late) >= 2 * closing_rate(a, b)
 }

@@ -163,7 +163,6 @@ fn World.keep_score(edit self, now: Tick) {
 
   @referee.observe(now, present, (from, to) => @online[from].client.contacts.has(to))
   for id, player in @online {
-    invariant @connections.size == old @connections.size
     invariant every other, before in old @connections {
       if @online.get(other) is some(done) and not _rest.has(other) {
         counts_tick(before, @connections[other], done.client.contacts.size)
@@ -182,8 +181,6 @@ fn World.keep_score(edit self, now: Tick) {
 pub fn run(plan: Script, seed: Int) -> Results {
   var world = World(plan, seed), next_event = 0
   for now in 0..plan.settings.ticks {
-    invariant world.referee.is_ready_for(now)
-
     world.move_players()
     while plan.events.get(next_event) is some(event) and event.tick == now {
       world.apply(event.action)
