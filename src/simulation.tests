@@ -154,12 +154,19 @@ test "a join or a teleport starts one search, at that very tick" (seed: Int) {
   expect played("{text}30 disconnect ann\n30 join ann 0 0", seed).searches == 3
 }
 
-// A search takes a tick for each of at most 19 hops, and then there's a reply. Asking one lookout
-// after another would take two ticks for each.
-test "a teleport's search beats asking one lookout after another" {
-  text = "{row()}recheck 0\nlatency 1 1\nticks 250\n200 teleport p0 5700 50"
-  [meeting] = played(text, each(0..10)).encounters else panic("only p19 is in sight")
-  expect meeting.delay is some(delay) and delay <= 20
+test "a teleport finds the new neighbor at once, even if every old contact has just left" (
+  seed: Int,
+) {
+  text = """
+    recheck 0
+    latency 1 1
+    0 join ann 0 0
+    0 join bob 900 0
+    0 join cy 5000 0
+    60 disconnect bob
+    60 teleport ann 5000 50
+    """
+  expect played(text, seed).encounters.map(each => (each.pair, each.delay)) == [((0, 2), 2)]
 }
 
 // A model of a whole run's results. It moves the players itself, and only asks the simulator who
