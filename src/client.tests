@@ -151,3 +151,79 @@ test "a search is passed to the peer who is nearest to the seeker, and never to 
   ann = client_at(1, 0, standing(900, 0), peers + [search, word_from(4, 0, standing(400, 0))])
   expect ann.answer(search).map(sent => sent.to) == [0, 3]
 }
+
+type Spot = Int where -3 <= it <= 3
+type Pace = Int where -1 <= it <= 1
+
+// On this grid there are many ties, shared spots and positions on a boundary.
+data Walker { x: Spot, y: Spot, east: Pace, north: Pace, is_known_to_ann: Bool }
+
+fn Walker.at(self, tick: Int) -> Point {
+  Point { x: 100 * @x + 10 * @east * tick, y: 100 * @y + 10 * @north * tick }
+}
+
+fn Walker.motion(self, tick: Int) -> Motion {
+  Motion { position: @at(tick), velocity: Velocity { east: 10 * @east, north: 10 * @north } }
+}
+
+// Whom a neighbor should name at tick `now`, if `ann` greeted it at tick 0. Ids are positions in
+// `others`.
+fn modeled_introductions(
+  ann: Walker,
+  others: [Walker],
+  contacts: Set<PlayerId>,
+  now: Int,
+) -> Set<PlayerId> {
+  var named = Set<PlayerId>()
+  strangers = List.filled_by(others.size, id => id).filter(id => not contacts.has(id))
+  for id in strangers {
+    for tick in now..=now + 15 {
+      if ann.at(tick).is_within(100, others[id].at(tick)) { named.add(id) }
+    }
+  }
+
+  for sector in Sector.all {
+    reach = others
+        .filter(other => other.is_known_to_ann and ann.at(0).sector_of(other.at(0)) == sector)
+        .map(other => ann.at(0).squared_distance(other.at(0)))
+        .min()
+      else Int.max_value()
+    here = ann.at(now)
+    nearer = strangers.filter(
+      id => here.sector_of(others[id].at(now)) == sector
+        and here.squared_distance(others[id].at(now)) < reach
+    )
+    if nearer.min_by(id => here.squared_distance(others[id].at(now))) is some(id) { named.add(id) }
+  }
+
+  named
+}
+
+test "a neighbor introduces those who converge, the nearer lookouts, and nobody else" (
+  walker: Walker,
+  others: [Walker; 12],
+) {
+  now = each(0, 10)
+  words = List.filled_by(others.size, id => word_from(id, 0, others[id].motion(0)))
+
+  // Ann has heard from some of those she knows, and only of the rest: a reply under her own
+  // id teaches her nothing but its introductions.
+  known = List.filled_by(others.size, id => id).filter(id => others[id].is_known_to_ann).map(id => {
+    report = Report { player: id, tick: 0, motion: others[id].motion(0) }
+    if id % 2 == 0 {
+      Message.reply(report, [])
+    } else {
+      :reply(Report { ..report, player: 20 }, [report])
+    }
+  })
+
+  ann = client_at(20, 0, walker.motion(0), known)
+  greeting = Message.greeting(ann.greeting())
+  var told = List<PlayerId>()
+  for sent in client_at(21, now, standing(0, 0), words + [greeting]).answer(greeting) {
+    :reply(_, introduced) = sent.message else panic("a greeting gets only a reply")
+    told += introduced.map(report => report.player)
+  }
+
+  expect told.sorted() == modeled_introductions(walker, others, ann.contacts, now).keys().sorted()
+}
