@@ -1,0 +1,82 @@
+fn report_of(encounters: [Encounter], connections: [Connections], top: Size) -> Text {
+  plan = script.parse("warmup 2\n0 join ann 0 0\n0 join bob 0 0\n0 join cy 0 0")
+  results = Results { encounters, connections, messages_sent: 9, messages_lost: 4, searches: 3 }
+  overview(plan, results, top) + by_player(plan, connections)
+}
+
+type Delay = Int where 0 <= it <= 2
+
+test "each encounter is in one cell of the table, and in at most one list" (
+  cases: List<(Arrival, Delay?)>,
+) {
+  var found = List<Encounter>(), cells = [[0; 4]; 3]
+  for (cause, delay) in cases {
+    found.push(Encounter { pair: (0, 1), cause, start: 2, ticks: 3, delay })
+    column = match delay {
+      some(0) => 1
+      some(_) => 2
+      none => 3
+    }
+
+    cells[Int(cause)][0] += 1
+    cells[Int(cause)][column] += 1
+  }
+
+  lines = report_of(found, [], found.size).lines().map(line => line.words().list().join(" "))
+  for at, cause in ["walk", "teleport", "join"] {
+    [total, on_time, late, missed] = cells[at]
+    expect lines.count(line => line.starts_with("by {cause} {total} {on_time} {late} {missed} "))
+      == 1
+    listed = lines.filter(line => line.starts_with("tick 2: ann and bob, by {cause},"))
+    expect listed.count(line => line.ends_with("late")) == late and listed.size == late + missed
+  }
+
+  expect lines.has("Late introductions: {cells.sum(counts => counts[2])}")
+  expect lines.has("Missed encounters: {cells.sum(counts => counts[3])}")
+}
+
+// These results are made by hand, so a change to the clients' rules leaves this report as it is.
+test "the worst come first, and the means go by the ticks for which players were online" {
+  found = [
+    Encounter { pair: (0, 1), cause: :walk, start: 2, ticks: 9, delay: 0 },
+    Encounter { pair: (1, 2), cause: :walk, start: 3, ticks: 9, delay: 1 },
+    Encounter { pair: (0, 2), cause: :walk, start: 4, ticks: 1 },
+    Encounter { pair: (0, 1), cause: :walk, start: 20, ticks: 9, delay: 4 },
+    Encounter { pair: (0, 2), cause: :join, start: 30, ticks: 9, delay: 1 },
+    Encounter { pair: (1, 2), cause: :join, start: 40, ticks: 5 },
+  ]
+
+  connections = [
+    Connections { ticks: 100, total: 88, peak: 1, at_end: [2] },
+    Connections { ticks: 10, total: 20, peak: 2 },
+    Connections { ticks: 40, total: 12, peak: 1, at_end: [] },
+  ]
+
+  expect report_of(found, connections, 2) == """
+    3 players, 100 ticks
+    Encounters that began before tick 2 are left out.
+
+    Encounters      total   on time      late    missed mean late
+    by walk             4         1         2         1       2.5
+    by teleport         0         0         0         0         -
+    by join             2         0         1         1       1.0
+
+    Late introductions: 3
+      tick 20: ann and bob, by walk, 4 ticks late
+      tick 3: bob and cy, by walk, 1 tick late
+      and 1 more
+
+    Missed encounters: 2
+      tick 40: bob and cy, by join, in sight for 5 ticks
+      tick 4: ann and cy, by walk, in sight for 1 tick
+
+    Connections per player: mean 0.8, peak 2 (bob)
+    Messages: 9 sent, 4 lost
+    Searches: 3
+
+    ann: mean 0.9, peak 1, ends with cy
+    bob: mean 2.0, peak 2, ends offline
+    cy: mean 0.3, peak 1, ends alone
+
+    """
+}
