@@ -25,3 +25,9 @@ test "the lobby names another player who is online, and a senior one if it can" 
   lobby.remove(3)
   expect lobby.entry_for(5) == 4
 }
+
+test "the lobby spreads its picks over all of the senior players" {
+  var lobby = Lobby(random.new(1))
+  for player in 0..5 { lobby.add(player) }
+  expect Set.of(List.filled_by(100, _ => lobby.entry_for(3))) == Set.of([0, 1, 2])
+}

@@ -50,6 +50,8 @@ test "a mistake is reported with its line" {
   expect mistake_in("0 join a 0 1000000001").ends_with("but got '1000000001'")
   expect mistake_in("-1 loss 5").ends_with("but got '-1'")
   expect mistake_in("latency 3 2").starts_with("1: expected a whole number from 3 ")
+  expect mistake_in(each("timeout 0", "ticks 0", "latency 0 1"))
+    .starts_with("1: expected a whole number from 1 ")
   expect mistake_in("0 join a! 0 0").starts_with("1: a name has only")
   expect mistake_in("sight").starts_with("1: expected a setting")
   expect mistake_in("7").ends_with("after the tick")

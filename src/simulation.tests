@@ -169,6 +169,31 @@ test "a teleport finds the new neighbor at once, even if every old contact has j
   expect played(text, seed).encounters.map(each => (each.pair, each.delay)) == [((0, 2), 2)]
 }
 
+test "a player who joins again keeps its link's loss, and remembers nobody" (seed: Int) {
+  text = "0 join ann 0 0\n0 join bob 9 0\n20 loss bob 100\n25 disconnect bob\n26 join bob 9 0\n"
+  expect played(text, seed).outcomes(0, 1) == [:late, :missed]
+  expect played("{text}ticks 27", seed).connections.map(each => each.at_end) == [[1], []]
+}
+
+test "a message for a player who has left isn't counted as lost" (seed: Int) {
+  expect played("0 join ann 0 0\n0 join bob 9 0\n20 disconnect bob", seed).messages_lost == 0
+}
+
+test "a crowd's member who is told to walk stops wandering" (seed: Int) {
+  text = "0 crowd fan 1 0 0 0 9\n0 walk fan1 10 0\n0 join ann 600 0"
+  expect played(text, seed).encounters.map(each => (each.start, each.ticks)) == [(50, 21)]
+}
+
+test "a crowd's member who teleports heads back toward its square" {
+  text = "ticks 400\n0 crowd fan 1 0 0 10 20\n0 teleport fan1 300 300\n0 join ann 0 0"
+  expect played(text, each(0..10)).encounters.map(each => each.cause) == [:walk]
+}
+
+test "the warmup leaves the counts of connections, messages and searches alone" (seed: Int) {
+  whole = played("{head_on}\n0 loss 10", seed)
+  expect played("{head_on}\n0 loss 10\nwarmup 100", seed) == Results { ..whole, encounters: [] }
+}
+
 // A model of a whole run's results. It moves the players itself, and only asks the simulator who
 // has whom as a contact, by playing the script up to each tick in turn.
 type Act =
