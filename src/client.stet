@@ -172,6 +172,7 @@ fn Client.greeting(self) -> Frozen<Greeting> {
 }
 
 pub fn Client.greet(self) -> List<Envelope> {
+  claim never panics
   claim result.map(envelope => envelope.to) == @contacts.keys()
   claim every sent in result { sent.message is :greeting(its) and @is_told_by(its) }
 
@@ -257,7 +258,7 @@ fn Client.reply(self, greeting: Greeting) -> Envelope? {
 
 // The next `update` gives the new position. Old contacts stay, as lookouts and as a way to search.
 pub fn Client.teleport(edit self) {
-  claim @is_fresh()
+  claim @is_fresh() and identical(self, Client { ..old self, last_search: none })
 
   @last_search = none
 }
@@ -278,7 +279,9 @@ pub fn Client.is_search_due(self) -> Bool {
 // Starts a search at the nearest known peer, and at `entry`, which is any player who is online.
 pub fn Client.search(edit self, entry: PlayerId?) -> List<Envelope> {
   claim result.is_empty() == (entry is none and @view.is_empty())
-  claim @has_searched_at(@known.now) and @known.now == old @known.now
+  claim never panics
+  claim @has_searched_at(@known.now)
+    and identical(self, Client { ..old self, last_search: @last_search })
   claim if entry is some(player) {
     any sent in result { sent.to == player }
   }
