@@ -17,8 +17,11 @@
 7. The report counts every encounter once: as on time, late or missed.
 
 ## Other rules
-- All clients share the game's clock. A position is dated by the player who was there, and one dated in the future is ignored.
+- All clients share the game's clock. A position is dated by the player who was there, and one dated in the future is ignored. A greeting or a search that's dated so gets no answer.
 - A player at exactly the sight distance is in sight.
+- Two paths converge if keeping their courses brings the players within sight during the lookahead, even where they slide along the world's edge.
+- A neighbor only makes an introduction to a player who greets it or whose search reaches it. So the other of the two is told only if it does that too.
+- A search is no sign that its sender can be reached, even at its first hop, so it counts as secondhand.
 - A converging peer is known from its introduction, but only becomes a contact once it's thought to be in sight, or is a lookout.
 - Of two peers equally near in a sector, one is the lookout.
 - A player's connections are the contacts that it chose. It also answers those who chose it, and those aren't counted.
@@ -31,6 +34,6 @@
 - A player who joins again remembers nobody, and its link keeps its loss.
 - A message's loss is decided when it's sent. One that arrives for an offline player is dropped, and isn't counted as lost.
 - The world ends a billion units from the origin along each axis, and players slide along that edge.
-- An encounter that's still unconnected when the run ends, or when a player disconnects, is missed.
+- An encounter that's still unconnected when the run ends, or when a player disconnects, is missed. If the player joins again at the same tick and is still in sight, the encounter goes on.
 - The warmup doesn't affect the counts of connections, messages and searches.
 - Late and missed encounters don't change the exit code.

@@ -72,16 +72,27 @@ In `walk`, `teleport`, `disconnect` and `loss`, `fan*` names everyone online who
 On one core, 10,000 scattered players take about 30 seconds for 200 ticks. Where everyone sees everyone, the time grows with the cube of their number, and 300 take about as long for 100 ticks.
 
 ## What's proved
-These hold for one client, whatever messages it gets and in whatever order. "In sight" and "nearest" go by where the client estimates its peers to be. Working out that estimate is only tested.
+**For one client,** whatever messages it gets and in whatever order. "In sight" and "nearest" go by the client's estimate of where each peer is.
+- The estimate is where the peer would be by now if it had kept the course in its newest report, sliding along the world's edge if it reached it.
 - Every position but the client's own is in exactly one sector, even on a boundary.
-- An older position never replaces a newer one, even after the newer one has been forgotten.
-- The client's contacts include everyone it knows within sight, and the nearest peer it knows in each sector, however far away.
-- A peer is only forgotten once its newest position is older than the timeout. Until then it's only left out for a contact in the same sector that's at least as near, and never for a rumor if it has been heard from directly. Keeping track of who has been heard from directly is only tested.
-- A reply introduces every known peer who is judged to be converging with the greeter, and isn't its contact yet. That judgment is only tested, against trying every tick.
-- A teleport makes a search due, and moving on doesn't cancel that. A search is passed to at most one peer at each hop, under a bound that shrinks, so it can't go around forever. That the simulator starts the searches that are due is only tested.
+- An older position never replaces a newer one, even after the newer one has been forgotten. Every newer one that arrives within the timeout is taken in, and none is made up or changed as it's passed on.
+- The client's contacts include everyone it knows within sight, and the nearest peer it knows in each sector, however far away. Any other contact is as near as any in its sector that it has heard from directly.
+- A peer is only forgotten once its newest position is older than the timeout. Until then it's only left out for a contact in the same sector that's at least as near, and never for a rumor if it has been heard from directly.
+- A peer counts as heard from directly exactly when a greeting or a reply of its own has arrived that's no older than the timeout. An introduction or a search doesn't count, and a delayed message never shortens that time.
+- The client greets every contact with its true position, course and contacts.
+- A greeter is told of every known peer who isn't its contact yet and who, if both keep their reported courses, is in its sight now or at any tick of the lookahead. Telling it of nearer lookouts, and of nobody else, is only tested.
+- A search starts at the nearest known peer and at the player whom the lobby named. At each hop it goes to the one known peer who is nearest to the seeker, for as long as that gets it nearer, and so it can't go around forever.
+- No message can crash a client.
+
+**For the simulator:**
+- A join or a teleport makes a search due, and no other event but a disconnect takes that back. When the clients next act, that search is started and handed to the network.
+- At each tick, the referee counts every pair in sight once, and no other pair. It carries on the pair's encounter from the tick before, or else starts one. An encounter's delay runs to the first tick at which each has the other as a contact, and no encounter is dropped.
+- At each tick that's scored, an online player's contacts are added once to its total and its peak, and an offline player's counts stay as they are.
 
 ## What's only tested
-- The counting of encounters, against a simple model, and the scripts, the network and the report.
+- What joins those proofs up: that the simulator applies the script, moves the players, runs the clients and scores them in that order, gives the clients and the referee the true positions, and carries the messages. Whole runs' encounters, with their causes, and connection counts are compared with a simple model. That model takes each tick's contacts from the simulator.
+- Turning the counts into the report: on time, late or missed, the warmup, the table, the lists and the means.
+- Reading scripts, the network's losses and delays, the lobby, the crowds' paths, and when routine searches are due.
 - That the crowd as a whole comes together, and mends itself after losses, blackouts and disconnects. A lookout is the nearest peer that a client *knows*, and on rare occasions there's a nearer one that it hasn't been told of.
 
-Overflow and indexes are checked at run time, where they aren't proved safe.
+Overflow and indexes outside the client, and that a client's clock never runs backward, are checked at run time where they aren't proved safe.
