@@ -30,6 +30,20 @@ test "a neighbor introduces players who converge along the world's edge" (seed: 
   expect played(text, seed).outcomes(0, 1) == [:on_time]
 }
 
+// Cy watches Bob, but Bob greets only Dee, who is nearer in that sector and has silently left.
+test "a neighbor introduces both players, even if one of them doesn't greet it" (seed: Int) {
+  text = """
+    recheck 0
+    0 join ann 400 10
+    0 join bob 0 0
+    0 join cy 90 80
+    0 join dee 60 5
+    60 walk ann -10 0
+    74 disconnect dee
+    """
+  expect played(text, seed).outcomes(0, 1) == [:on_time]
+}
+
 test "without a lookahead the introduction is late" (seed: Int) {
   expect played("{head_on}\nlookahead 0", seed).outcomes(0, 1) == [:late]
 }
