@@ -176,6 +176,21 @@ pub fn Client.greet(self) -> List<Envelope> {
   claim result.map(envelope => envelope.to) == @contacts.keys()
   claim every sent in result { sent.message is :greeting(its) and @is_told_by(its) }
 
+  // A contact in sight greets back, and is told in the reply. One that's watched from afar may
+  // never do that, so it's told unasked of everyone known here who will meet it.
+  claim every sent in result {
+    every watched in @view {
+      every other in @view {
+        if watched.report.player == sent.to
+            and watched.squared_distance > @rules.sight * @rules.sight
+            and other.report.player != sent.to
+            and @will_meet(watched.report, other.report) {
+          carries(sent.message, other.report)
+        }
+      }
+    }
+  }
+
   greeting = @greeting()
   @contacts.keys().map(to => Envelope { to, message: :greeting(greeting) })
 }
