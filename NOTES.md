@@ -20,7 +20,7 @@
 - All clients share the game's clock. A position is dated by the player who was there, and one dated in the future is ignored. A greeting or a search that's dated so gets no answer.
 - A player at exactly the sight distance is in sight.
 - Two paths converge if keeping their courses brings the players within sight during the lookahead, even where they slide along the world's edge.
-- A neighbor only makes an introduction to a player who greets it or whose search reaches it. So the other of the two is told only if it does that too.
+- Two players are neighbors if either has the other as a contact. A client makes introductions to its neighbors, and to a player whose search reaches it. A peer that it merely knows of is told nothing.
 - A search is no sign that its sender can be reached, even at its first hop, so it counts as secondhand.
 - A converging peer is known from its introduction, but only becomes a contact once it's thought to be in sight, or is a lookout.
 - Of two peers equally near in a sector, one is the lookout.

@@ -38,7 +38,7 @@ With no file, the script is read from standard input. The same script and seed g
 ## What a client does
 - It keeps the newest position and course that it has heard for each peer, and assumes that the peer has carried on that way.
 - It connects to everyone it knows within sight, and to a *lookout*, the nearest peer it knows, in each of eight compass sectors. If it has only heard of that peer secondhand, it also keeps the nearest one that it has heard from directly.
-- It greets each contact at every tick. The contact introduces anyone whose path is converging with the client's, and anyone who would be a nearer lookout.
+- It greets each contact at every tick. The contact introduces anyone whose path is converging with the client's, and anyone who would be a nearer lookout. A contact who is out of sight may never greet back, so the greeting to it names anyone whose path is converging with its own.
 - It searches when it joins or teleports, when it's alone, and now and then besides. A search starts at the nearest known peer and at a player named by a lobby, which knows only who is online. It's passed from peer to peer toward the client's position, and each of them makes introductions.
 
 These rules are in src/client.stet, and src/simulation.stet runs them.
@@ -81,6 +81,7 @@ On one core, 10,000 scattered players take about 30 seconds for 200 ticks. Where
 - A peer counts as heard from directly exactly when a greeting or a reply of its own has arrived that's no older than the timeout. An introduction or a search doesn't count, and a delayed message never shortens that time.
 - The client greets every contact with its true position, course and contacts.
 - A greeter is told of every known peer who isn't its contact yet and who, if both keep their reported courses, is in its sight now or at any tick of the lookahead. Telling it of nearer lookouts, and of nobody else, is only tested.
+- A contact who is out of sight is told, in each greeting, of every known peer who will meet it in that way.
 - A search starts at the nearest known peer and at the player whom the lobby named. At each hop it goes to the one known peer who is nearest to the seeker, for as long as that gets it nearer, and so it can't go around forever.
 - No message can crash a client.
 

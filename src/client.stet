@@ -56,7 +56,7 @@ spec fn shows_everyone(view: [Sighting], known: Roster, here: Point) -> Bool {
 // The sender's own report. A search has none, since anyone may have passed it on.
 spec fn own_word(message: Message) -> Report? {
   match message {
-    :greeting(greeting) => greeting.report
+    :greeting(greeting, _) => greeting.report
     :reply(from, _) => from
     :search(_, _) => none
   }
@@ -71,7 +71,8 @@ spec fn is_word_from(message: Message, player: PlayerId, since: Int, known: Rost
 
 spec fn carries(message: Message, report: Report) -> Bool {
   match message {
-    :greeting(greeting) | :search(greeting, _) => report == greeting.report
+    :greeting(greeting, introduced) => report == greeting.report or introduced.has(report)
+    :search(greeting, _) => report == greeting.report
     :reply(from, introduced) => report == from or introduced.has(report)
   }
 }
@@ -97,7 +98,10 @@ fn learn_from(edit known: Roster, message: Message) {
   }
 
   match message {
-    :greeting(greeting) => known.learn(greeting.report, :firsthand)
+    :greeting(greeting, introduced) => {
+      known.learn(greeting.report, :firsthand)
+      for report in introduced { known.learn(report, :secondhand) }
+    }
     :search(greeting, _) => known.learn(greeting.report, :secondhand)
     :reply(from, introduced) => {
       known.learn(from, :firsthand)
@@ -171,28 +175,49 @@ fn Client.greeting(self) -> Frozen<Greeting> {
   Frozen.of(Greeting { report: @report(), contacts: @contacts, reach })
 }
 
-pub fn Client.greet(self) -> List<Envelope> {
-  claim never panics
-  claim result.map(envelope => envelope.to) == @contacts.keys()
-  claim every sent in result { sent.message is :greeting(its) and @is_told_by(its) }
-
-  // A contact in sight greets back, and is told in the reply. One that's watched from afar may
-  // never do that, so it's told unasked of everyone known here who will meet it.
-  claim every sent in result {
-    every watched in @view {
-      every other in @view {
-        if watched.report.player == sent.to
-            and watched.squared_distance > @rules.sight * @rules.sight
-            and other.report.player != sent.to
-            and @will_meet(watched.report, other.report) {
-          carries(sent.message, other.report)
-        }
+// A contact in sight greets back, and is told in the reply. One that's watched from afar may never
+// do that, so it's told unasked of everyone known here who will meet it.
+spec fn Client.is_news_for(self, contact: PlayerId, told: [Report]) -> Bool {
+  (every report in told { @known.holds(report) }) and every watched in @view {
+    every other in @view {
+      if watched.report.player == contact
+          and watched.squared_distance > @rules.sight * @rules.sight
+          and other.report.player != contact
+          and @will_meet(watched.report, other.report) {
+        told.has(other.report)
       }
     }
   }
+}
+
+pub fn Client.greet(self) -> List<Envelope> {
+  claim never panics
+  claim result.map(envelope => envelope.to) == @contacts.keys()
+  claim every sent in result {
+    sent.message is :greeting(its, told) and @is_told_by(its) and @is_news_for(sent.to, told)
+  }
 
   greeting = @greeting()
-  @contacts.keys().map(to => Envelope { to, message: :greeting(greeting) })
+  @contacts.keys().map(to => Envelope { to, message: :greeting(greeting, @news_for(to)) })
+}
+
+fn Client.news_for(self, contact: PlayerId) -> List<Report> {
+  proved require @contacts.has(contact)
+  claim never panics
+  claim @is_news_for(contact, result)
+
+  at = @known.peers.position(contact) else panic("every contact is a known peer")
+  seen = @view[at]
+  introduced = introductions.unasked(@view, seen, @rules.sight, @rules.lookahead)
+  prove every other in @view {
+    if @will_meet(seen.report, other.report) {
+      seen.motion.converges(other.motion, @rules.sight, @rules.lookahead)
+    }
+  } by {
+    meeting_is_seen(self, seen.report, other.report, seen.motion, other.motion)
+  }
+
+  introduced
 }
 
 fn Client.asker(self, greeting: Greeting) -> Asker {
@@ -382,7 +407,7 @@ fn Client.forward(self, greeting: Frozen<Greeting>, gap: Int) -> Envelope? {
 // What to send because of a message that the last `update` read.
 pub fn Client.answer(self, message: Message) -> List<Envelope> {
   claim never panics
-  claim if message is :greeting(greeting) | :search(greeting, _)
+  claim if message is :greeting(greeting, _) | :search(greeting, _)
       and greeting.report.tick <= @known.now {
     @is_reply_to(greeting, result.first()) or @is_reply_to(greeting, none)
   }
@@ -393,7 +418,7 @@ pub fn Client.answer(self, message: Message) -> List<Envelope> {
 
   // Answers can't echo back and forth, since none is a greeting and a reply gets no answer.
   claim every sent in result {
-    sent.message is not :greeting(_) and message is not :reply(_, _)
+    sent.message is not :greeting(_, _) and message is not :reply(_, _)
   }
 
   // A search never multiplies, and its gap shrinks at each hop, so it ends.
@@ -403,7 +428,7 @@ pub fn Client.answer(self, message: Message) -> List<Envelope> {
   }
 
   greeting = match message {
-    :greeting(its) | :search(its, _) => its
+    :greeting(its, _) | :search(its, _) => its
     :reply(_, _) => return []
   }
 

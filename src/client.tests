@@ -218,7 +218,7 @@ test "a neighbor introduces those who converge, the nearer lookouts, and nobody 
   })
 
   ann = client_at(20, 0, walker.motion(0), known)
-  greeting = Message.greeting(ann.greeting())
+  greeting = Message.greeting(ann.greeting(), [])
   var told = List<PlayerId>()
   for sent in client_at(21, now, standing(0, 0), words + [greeting]).answer(greeting) {
     :reply(_, introduced) = sent.message else panic("a greeting gets only a reply")
@@ -226,4 +226,23 @@ test "a neighbor introduces those who converge, the nearer lookouts, and nobody 
   }
 
   expect told.sorted() == modeled_introductions(walker, others, ann.contacts, now).keys().sorted()
+}
+
+test "a greeting names those who converge with a contact that's out of sight, and nobody else" (
+  others: [Walker; 12],
+) {
+  now = each(0, 10)
+  ids = List.filled_by(others.size, id => id)
+  cy = client_at(20, now, standing(0, 0), ids.map(id => word_from(id, 0, others[id].motion(0))))
+  for sent in cy.greet() {
+    :greeting(_, introduced) = sent.message else panic("a client greets with greetings")
+    contact = others[sent.to]
+    is_far = not contact.at(now).is_within(100, Point { x: 0, y: 0 })
+    ticks = List.filled_by(16, ahead => now + ahead)
+    expect introduced.map(report => report.player) == ids.filter(
+      id => is_far
+        and id != sent.to
+        and ticks.any(tick => contact.at(tick).is_within(100, others[id].at(tick)))
+    )
+  }
 }

@@ -1,4 +1,4 @@
-// Whom a client introduces to a neighbor that has greeted it.
+// Whom a client introduces to its neighbors.
 import ./contacts { Sighting }
 import ./geometry { Distance, Motion, Sector, Tick }
 import ./messages { Greeting }
@@ -55,4 +55,21 @@ pub fn choose(view: [Sighting], asker: Asker, sight: Distance, lookahead: Tick) 
   var introduced = converging(view, asker, sight, lookahead)
   for report in better_lookouts(view, asker) { introduced.push_unique(report) }
   introduced
+}
+
+// Whom to name in the greeting to a contact. One that's in sight will ask, by greeting back. One
+// that's farther may have a nearer lookout this way, and never ask.
+pub fn unasked(
+  view: [Sighting],
+  contact: Sighting,
+  sight: Distance,
+  lookahead: Tick,
+) -> List<Report> {
+  if contact.squared_distance <= sight * sight { return [] }
+  view
+    .filter(
+      peer => peer.report.player != contact.report.player
+        and contact.motion.converges(peer.motion, sight, lookahead)
+    )
+    .map(peer => peer.report)
 }

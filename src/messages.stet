@@ -10,7 +10,7 @@ pub data Greeting {
 }
 
 pub type Message =
-  | greeting(Frozen<Greeting>)  // Goes to each contact, at every tick.
+  | greeting(greeting: Frozen<Greeting>, introduced: List<Report>)  // To each contact, every tick.
   | reply(from: Report, introduced: List<Report>)
   // A greeting that's passed toward its sender's position. `gap` is the squared distance from there
   // that the next peer has to beat. Peers may disagree about who is where, so without it a search
