@@ -189,6 +189,11 @@ test "a player who joins again keeps its link's loss, and remembers nobody" (see
   expect played("{text}ticks 27", seed).connections.map(each => each.at_end) == [[1], []]
 }
 
+test "a player who drops and is back at the same tick has to be found again" (seed: Int) {
+  text = "0 join ann 0 0\n0 join bob 5 0\n30 loss 100\n40 disconnect bob\n40 join bob 5 0"
+  expect played(text, seed).outcomes(0, 1) == [:late, :missed]
+}
+
 test "a message for a player who has left isn't counted as lost" (seed: Int) {
   expect played("0 join ann 0 0\n0 join bob 9 0\n20 disconnect bob", seed).messages_lost == 0
 }
