@@ -81,6 +81,13 @@ pub spec fn Referee.is_ready_for(self, now: Int) -> Bool {
   every _, at in @ongoing { @encounters[at].start + @encounters[at].ticks == now }
 }
 
+// Whether none of the player's encounters that are going on began before `tick`.
+pub spec fn Referee.has_none_before(self, player: PlayerId, tick: Int) -> Bool {
+  every pair, at in @ongoing {
+    if pair.0 == player or pair.1 == player { @encounters[at].start >= tick }
+  }
+}
+
 // Whether the pair has an encounter that includes `now`. It's the one that the pair had at the last
 // tick, if there was one, and its delay ends when the two are first connected.
 spec fn counts(

@@ -147,6 +147,11 @@ fn World.keep_score(edit self, now: Tick) {
   proved require @referee.is_ready_for(now)
   claim @referee.is_ready_for(now + 1)
 
+  // A new client gets neither credit nor blame for what happened before it joined.
+  claim every id, player in @online {
+    if player.arrival is :join { @referee.has_none_before(id, now) }
+  }
+
   // Each player who is online has this tick's contacts counted once, and nobody else has any.
   claim @connections.size == old @connections.size
   claim every id, before in old @connections {

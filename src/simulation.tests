@@ -222,7 +222,7 @@ type Act =
   | lose(network.Percent)
   | rest
 
-data Body { x: Int, y: Int, east: Int = 0, north: Int = 0, arrival: Arrival }
+data Body { x: Int, y: Int, east: Int = 0, north: Int = 0, arrival: Arrival, joined: Int }
 
 // Who is online at one tick, and their contacts.
 data Frame { bodies: Map<PlayerId, Body>, contacts: List<List<PlayerId>?> }
@@ -235,7 +235,9 @@ fn Stage.perform(edit self, now: Int, act: Act) {
       id = @ids.get_or_insert(who, @ids.size)
       verb = if @bodies.has(id) { "teleport" } else { "join" }
       is_new = @bodies.get(id) is none or @bodies[id].arrival is :join
-      @bodies[id] = Body { x: 30 * x, y: 40 * y, arrival: if is_new { :join } else { :teleport } }
+      arrival: Arrival = if is_new { :join } else { :teleport }
+      joined = @bodies.get(id)?.joined else now
+      @bodies[id] = Body { x: 30 * x, y: 40 * y, arrival, joined }
       @script += "{now} {verb} p{id} {30 * x} {40 * y}\n"
     }
     :steer(who, east, north) => if @ids.get(who) is some(id) and @bodies.has(id) {
@@ -264,10 +266,13 @@ fn Frame.contacts_of(self, id: PlayerId) -> List<PlayerId> {
   @contacts[id] else panic("the simulator has a player offline who should be online")
 }
 
-fn Frame.can_see(self, a: PlayerId, b: PlayerId) -> Bool {
-  @bodies.get(a) is some(one)
-    and @bodies.get(b) is some(two)
-    and (one.x - two.x).pow(2) + (one.y - two.y).pow(2) <= 100 * 100
+// If the two are in sight, the ticks at which they joined, which tell their clients from earlier
+// ones.
+fn Frame.clients_in_sight(self, a: PlayerId, b: PlayerId) -> (Int, Int)? {
+  one = try @bodies.get(a)
+  two = try @bodies.get(b)
+  if (one.x - two.x).pow(2) + (one.y - two.y).pow(2) > 100 * 100 { return none }
+  (one.joined, two.joined)
 }
 
 fn modeled_connections(frames: [Frame], id: PlayerId) -> Connections {
@@ -283,10 +288,10 @@ fn modeled_connections(frames: [Frame], id: PlayerId) -> Connections {
 
 fn modeled_encounters(frames: [Frame], a: PlayerId, b: PlayerId) -> List<Encounter> {
   var found = List<Encounter>()
-  seen = frames.map(frame => frame.can_see(a, b))
+  seen = frames.map(frame => frame.clients_in_sight(a, b))
   for start, first in frames {
-    if not seen[start] or (start > 0 and seen[start - 1]) { continue }
-    ticks = seen[start..].find(false) else (frames.size - start)
+    if seen[start] is none or (start > 0 and seen[start - 1] == seen[start]) { continue }
+    ticks = seen[start..].find_where(clients => clients != seen[start]) else (frames.size - start)
     delay = frames[start..start + ticks].find_where(
       frame => frame.contacts_of(a).has(b) and frame.contacts_of(b).has(a)
     )
