@@ -34,6 +34,6 @@
 - A player who joins again remembers nobody, and its link keeps its loss.
 - A message's loss is decided when it's sent. One that arrives for an offline player is dropped, and isn't counted as lost.
 - The world ends a billion units from the origin along each axis, and players slide along that edge.
-- An encounter that's still unconnected when the run ends, or when a player disconnects, is missed. If the player joins again at the same tick and is still in sight, the encounter goes on.
+- An encounter that's still unconnected when the run ends, or when a player disconnects, is missed. A player who joins again starts new encounters, even at the same tick.
 - The warmup doesn't affect the counts of connections, messages and searches.
 - Late and missed encounters don't change the exit code.

@@ -87,7 +87,7 @@ On one core, 10,000 scattered players take about 30 seconds for 200 ticks. Where
 
 **For the simulator:**
 - A join or a teleport makes a search due, and no other event but a disconnect takes that back. When the clients next act, that search is started and handed to the network.
-- At each tick, the referee counts every pair in sight once, and no other pair. It carries on the pair's encounter from the tick before, or else starts one. An encounter's delay runs to the first tick at which each has the other as a contact, and no encounter is dropped.
+- At each tick, the referee counts every pair in sight once, and no other pair. It carries on the pair's encounter from the tick before, or else starts one. A player who has just joined carries none on. An encounter's delay runs to the first tick at which each has the other as a contact, and no encounter is dropped.
 - At each tick that's scored, an online player's contacts are added once to its total and its peak, and an offline player's counts stay as they are.
 
 ## What's only tested

@@ -88,6 +88,11 @@ pub spec fn Referee.has_none_before(self, player: PlayerId, tick: Int) -> Bool {
   }
 }
 
+// Whether the pair's encounter has given way to a new one, with no tick between them.
+pub spec fn restarts(before: Referee, after: Referee, pair: Pair) -> Bool {
+  before.ongoing.get(pair) is some(was) and after.ongoing.get(pair) is some(at) and at != was
+}
+
 // Whether the pair has an encounter that includes `now`. It's the one that the pair had at the last
 // tick, if there was one, and its delay ends when the two are first connected.
 spec fn counts(
@@ -118,6 +123,17 @@ spec fn counts(
     } else {
       each.delay == earlier
     })
+}
+
+// Ends these players' encounters, so that any they're in at the next tick is a new one.
+pub fn Referee.end_encounters(edit self, is_chosen: fn(PlayerId) -> Bool) {
+  claim identical(self, Referee { ..old self, ongoing: @ongoing })
+  claim every pair: Pair {
+    @ongoing.get(pair)
+      == if is_chosen(pair.0) or is_chosen(pair.1) { none } else { (old @ongoing).get(pair) }
+  }
+
+  @ongoing.retain((pair, _) => not is_chosen(pair.0) and not is_chosen(pair.1))
 }
 
 // Call this once for each tick, in order, with the players who are online.

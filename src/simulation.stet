@@ -1,7 +1,7 @@
 // Plays a script: moves the players, runs their clients over the network, and keeps score.
 import random
 import ./client { Client, Rules }
-import ./encounters { Arrival, Encounter, Presence, Referee }
+import ./encounters { Arrival, Encounter, Pair, Presence, Referee }
 import ./geometry { Motion, Point, Tick }
 import ./lobby { Lobby }
 import ./messages { Message }
@@ -152,6 +152,13 @@ fn World.keep_score(edit self, now: Tick) {
     if player.arrival is :join { @referee.has_none_before(id, now) }
   }
 
+  // Nothing else splits an encounter in two.
+  claim every pair: Pair {
+    if encounters.restarts(old @referee, @referee, pair) {
+      @online.get(pair.0)?.arrival == :join or @online.get(pair.1)?.arrival == :join
+    }
+  }
+
   // Each player who is online has this tick's contacts counted once, and nobody else has any.
   claim @connections.size == old @connections.size
   claim every id, before in old @connections {
@@ -166,6 +173,8 @@ fn World.keep_score(edit self, now: Tick) {
     Presence { player: id, position: player.motion.position, arrival: player.arrival }
   })
 
+  // A player may have left and joined again since the last tick.
+  @referee.end_encounters(id => @online.get(id) is some(player) and player.arrival is :join)
   @referee.observe(now, present, (from, to) => @online[from].client.contacts.has(to))
   for id, player in @online {
     invariant every other, before in old @connections {
