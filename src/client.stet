@@ -416,6 +416,15 @@ pub fn Client.answer(self, message: Message) -> List<Envelope> {
     @is_next_hop(greeting, gap, result.last()) or @is_next_hop(greeting, gap, none)
   }
 
+  // Nothing else is sent, so no position is made up or changed on its way through this client.
+  claim every sent in result {
+    match message {
+      :greeting(greeting, _) => @is_reply_to(greeting, sent)
+      :search(greeting, gap) => @is_reply_to(greeting, sent) or @is_next_hop(greeting, gap, sent)
+      :reply(_, _) => false
+    }
+  }
+
   // Answers can't echo back and forth, since none is a greeting and a reply gets no answer.
   claim every sent in result {
     sent.message is not :greeting(_, _) and message is not :reply(_, _)
