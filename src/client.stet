@@ -298,13 +298,18 @@ fn Client.reply(self, greeting: Greeting) -> Envelope? {
 
 // The next `update` gives the new position. Old contacts stay, as lookouts and as a way to search.
 pub fn Client.teleport(edit self) {
-  claim @is_fresh() and identical(self, Client { ..old self, last_search: none })
+  claim @is_fresh() and @knows_same_as(old self)
 
   @last_search = none
 }
 
 pub spec fn Client.is_fresh(self) -> Bool { @last_search is none }
 pub spec fn Client.has_searched_at(self, now: Tick) -> Bool { @last_search == now }
+
+// Whether the two differ in nothing but when they last searched.
+pub spec fn Client.knows_same_as(self, other: Client) -> Bool {
+  identical(self, Client { ..other, last_search: @last_search })
+}
 
 pub fn Client.is_search_due(self) -> Bool {
   claim if @is_fresh() { result }
@@ -320,8 +325,7 @@ pub fn Client.is_search_due(self) -> Bool {
 pub fn Client.search(edit self, entry: PlayerId?) -> List<Envelope> {
   claim result.is_empty() == (entry is none and @view.is_empty())
   claim never panics
-  claim @has_searched_at(@known.now)
-    and identical(self, Client { ..old self, last_search: @last_search })
+  claim @has_searched_at(@known.now) and @knows_same_as(old self)
   claim if entry is some(player) {
     any sent in result { sent.to == player }
   }

@@ -78,6 +78,12 @@ fn World.apply(edit self, action: Action) {
     if (old self).owes_search(id) and action != :disconnect(id) { @owes_search(id) }
   }
 
+  // No event but its own disconnect or join costs a client a contact, however far it jumps.
+  claim every id, before in old @online {
+    (action is :join(who, _) | :join_crowd(who, _) | :disconnect(who) and who == id)
+      or (@online.get(id) is some(after) and after.client.knows_same_as(before.client))
+  }
+
   match action {
     :join(id, position) => @join(id, position, none)
     :join_crowd(id, roaming) => {

@@ -183,6 +183,11 @@ test "a teleport finds the new neighbor at once, even if every old contact has j
   expect played(text, seed).encounters.map(each => (each.pair, each.delay)) == [((0, 2), 2)]
 }
 
+test "a player keeps its only contact through a teleport, however far" (seed: Int) {
+  text = "ticks 31\n0 join ann 0 0\n0 join bob 9 0\n30 teleport ann 1000000000 -1000000000"
+  expect played(text, seed).connections.map(each => each.at_end) == [[1], [0]]
+}
+
 test "a player who joins again keeps its link's loss, and remembers nobody" (seed: Int) {
   text = "0 join ann 0 0\n0 join bob 9 0\n20 loss bob 100\n25 disconnect bob\n26 join bob 9 0\n"
   expect played(text, seed).outcomes(0, 1) == [:late, :missed]
