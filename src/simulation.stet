@@ -121,6 +121,12 @@ fn Player.act(
   claim if (old self).client.is_fresh() { result and @client.has_searched_at(now) }
   claim after Client.search(_, _) returned sent { Network.send(envelopes: sent) called }
 
+  // The client greets, it answers every message, and all that it says is handed to the network.
+  claim Client.greet called
+  claim every received in inbox { Client.answer(message: received) called }
+  claim after Client.greet(_) returned sent { Network.send(envelopes: sent) called }
+  claim after Client.answer(_, _) returned sent { Network.send(envelopes: sent) called }
+
   @client.update(now, @motion, inbox)
   network.send(now, id, @client.greet())
   for message in inbox { network.send(now, id, @client.answer(message)) }
