@@ -60,7 +60,7 @@ Each line is a setting or an event, and `#` starts a comment. Numbers are whole,
 | Event | Meaning |
 |-|-|
 | `TICK join NAME X Y` | A player comes online, standing still |
-| `TICK crowd NAME COUNT X Y RADIUS SPEED` | NAME1, NAME2 and so on join, and wander in a square that reaches RADIUS each way from X Y, at up to SPEED along each axis |
+| `TICK crowd NAME COUNT X Y RADIUS SPEED` | NAME1, NAME2 and so on join, and wander in a square that reaches RADIUS each way from X Y, at up to SPEED along each axis. They may go one step outside it before they turn back |
 | `TICK walk NAME EAST NORTH` | The player moves this far at each later tick. `0 0` stops it |
 | `TICK teleport NAME X Y` | The player jumps there |
 | `TICK disconnect NAME` | The player vanishes without telling its peers. It may join again |
@@ -69,7 +69,7 @@ Each line is a setting or an event, and `#` starts a comment. Numbers are whole,
 
 In `walk`, `teleport`, `disconnect` and `loss`, `fan*` names everyone online whose name starts with `fan`.
 
-On one core, 10,000 scattered players take about 30 seconds for 200 ticks. Where everyone sees everyone, the time grows with the cube of their number, and 300 take about as long for 100 ticks.
+On one core, 10,000 scattered players take about 45 seconds for 200 ticks. Where everyone sees everyone, the time grows with the cube of their number, and 300 take about 35 seconds for 100 ticks. In a line from north to south it grows with the square, and 40,000 take about a second for each tick.
 
 ## What's proved
 **For one client,** whatever messages it gets and in whatever order. "In sight" and "nearest" go by the client's estimate of where each peer is.
@@ -82,11 +82,13 @@ On one core, 10,000 scattered players take about 30 seconds for 200 ticks. Where
 - The client greets every contact with its true position, course and contacts.
 - A greeter is told of every known peer who isn't its contact yet and who, if both keep their reported courses, is in its sight now or at any tick of the lookahead. Telling it of nearer lookouts, and of nobody else, is only tested.
 - A contact who is out of sight is told, in each greeting, of every known peer who will meet it in that way.
-- A search starts at the nearest known peer and at the player whom the lobby named. At each hop it goes to the one known peer who is nearest to the seeker, for as long as that gets it nearer, and so it can't go around forever.
+- A search starts at the nearest known peer and at the player whom the lobby named. At each hop it goes to the one known peer who is nearest to where the seeker was when it began, for as long as that gets it nearer, and so it can't go around forever.
 - No message can crash a client.
 
 **For the simulator:**
 - A join or a teleport makes a search due, and no other event but a disconnect takes that back. When the clients next act, that search is started and handed to the network.
+- Applying an event changes nothing that a client knows, unless it's that player's own join or disconnect. So a teleport doesn't make it forget anyone.
+- In its turn, a client greets its contacts and answers each message in the inbox that it's given, and all of that is handed to the network.
 - At each tick, the referee counts every pair in sight once, and no other pair. It carries on the pair's encounter from the tick before, or else starts one. A player who has just joined carries none on. An encounter's delay runs to the first tick at which each has the other as a contact, and no encounter is dropped.
 - At each tick that's scored, an online player's contacts are added once to its total and its peak, and an offline player's counts stay as they are.
 
@@ -94,6 +96,6 @@ On one core, 10,000 scattered players take about 30 seconds for 200 ticks. Where
 - What joins those proofs up: that the simulator applies the script, moves the players, runs the clients and scores them in that order, gives the clients and the referee the true positions, and carries the messages. Whole runs' encounters, with their causes, and connection counts are compared with a simple model. That model takes each tick's contacts from the simulator.
 - Turning the counts into the report: on time, late or missed, the warmup, the table, the lists and the means.
 - Reading scripts, the network's losses and delays, the lobby, the crowds' paths, and when routine searches are due.
-- That the crowd as a whole comes together, and mends itself after losses, blackouts and disconnects. A lookout is the nearest peer that a client *knows*, and on rare occasions there's a nearer one that it hasn't been told of.
+- That the crowd as a whole comes together, and mends itself after losses, blackouts and disconnects. A lookout is the nearest peer that a client *knows*, and on rare occasions it hasn't been told of a nearer one, or of anyone in that sector. Coming together relies on the routine searches, even if nothing is lost.
 
 Overflow and indexes outside the client, and that a client's clock never runs backward, are checked at run time where they aren't proved safe.
