@@ -1,15 +1,9 @@
 # Notes
 
 ## Open questions
-- **How does a player find its first peer?** The spec rules out a server that holds positions, and names no other way in. Here a lobby knows only who is online, and names one of them at random.
-- **How many sectors are there?** Eight, divided by the axes and the diagonals. A boundary belongs to the sector that's clockwise from it.
-- **Is a player on my very spot at an "other position"?** Taken as no. It has no direction, so it's in no sector and can't displace a lookout. It's in sight, so it's a contact anyway.
-- **What is "live"?** Disconnects are silent, so a client can only go by what it hears. A peer is live until its newest known position is older than the timeout.
 - **When is an introduction late?** When two players are in sight of each other for a tick or more before each has the other as a contact. If that never happens while they're in sight, the encounter is missed.
 - **Is being contacts once enough?** Taken as yes. So a pair who lose touch while in sight aren't reported, and a teleport next to one's lookout is on time even if no message gets through. The alternative is to score each tick in which either doesn't know that the other is in sight.
 - **Do connections include those who chose me?** Taken as no: only the contacts that a player chose count, though it answers the others too. A player in the middle of a ring of 200 is reported with a mean of 8, while it serves all 200 and holds all their positions. The alternative is to count both directions.
-- **Should a client introduce a peer who isn't its neighbor?** Taken as no. Two players are neighbors if either has the other as a contact. A client tells its neighbors, and a player whose search reaches it. The alternative, at the cost of more messages, is to tell a peer that it merely knows of.
-- **May the crowd depend on the lobby to stay together?** Taken as yes: every routine search asks it. With `recheck 0`, players who join together can, rarely, stand in sight forever without meeting, though nothing is lost. The alternative is a further rule, such as handing each peer that a client passes over to a nearer one.
 
 ## Rules that must always hold
 1. Every position other than mine is in exactly one of my sectors, even on a boundary.
@@ -21,6 +15,12 @@
 7. The report counts every encounter once: as on time, late or missed.
 
 ## Other rules
+- A player finds its first peer through a lobby, which knows only who is online, and names one of them at random.
+- The crowd may rely on routine searches to stay together, and each of them asks the lobby. With `recheck 0`, players who join together can, rarely, stand in sight forever without meeting, though nothing is lost.
+- There are eight sectors, divided by the axes and the diagonals. A boundary belongs to the sector that's clockwise from it.
+- A player on my very spot isn't at an "other position". It's in no sector and can't displace a lookout. It's in sight, so it's a contact anyway.
+- A peer is live until its newest known position is older than the timeout.
+- Two players are neighbors if either has the other as a contact. A client makes introductions to its neighbors and to a player whose search reaches it, and not to a peer that it merely knows of.
 - All clients share the game's clock. A position is dated by the player who was there, and one dated in the future is ignored. A greeting or a search that's dated so gets no answer.
 - A player at exactly the sight distance is in sight.
 - Two paths converge if keeping their courses brings the players within sight during the lookahead, even where they slide along the world's edge.
