@@ -71,3 +71,28 @@ test "a comment ends at a bare carriage return" {
   expect mistake_in("# one\r\n0 join ann 0 0\r\r0 join bob 3 4\n5 walk cy 1 0\r")
     == "5: cy isn't online at that tick"
 }
+
+table LineEnd | chars: Str {
+  cr          | "\r"
+  lf          | "\n"
+  cr_lf       | "\r\n"
+}
+
+test "every line is read and numbered, however the lines end" (lines: List<(Bool, Bool, LineEnd)>) {
+  var text = "", names = List<Text>()
+  for at, (has_event, has_comment, end) in lines {
+    if has_event {
+      text += "0 join p{at} 0 0"
+      names.push("p{at}")
+    }
+
+    if has_comment { text += "# a note" }
+
+    // With nothing between them, these two would be one line end.
+    if text.ends_with("\r") and end is :lf { text += " " }
+    text += end.chars
+  }
+
+  expect parse(text).names == names
+  expect mistake_in("{text}0 disconnect cy") == "{lines.size + 1}: cy isn't online at that tick"
+}
