@@ -1,6 +1,7 @@
 # Notes
 
 ## Open questions
+- **May a carriage return stand between the words of one line?** Taken as no, since it always ends the line. So `0 join ann`, a carriage return and `0 0` is a mistake. That's the one exception to the owner's wish that a script that used to be read in full should still run the same.
 - **When is an introduction late?** When two players are in sight of each other for a tick or more before each has the other as a contact. If that never happens while they're in sight, the encounter is missed.
 - **Is being contacts once enough?** Taken as yes. So a pair who lose touch while in sight aren't reported, and a teleport next to one's lookout is on time even if no message gets through. The alternative is to score each tick in which either doesn't know that the other is in sight.
 - **Do connections include those who chose me?** Taken as no: only the contacts that a player chose count, though it answers the others too. A player in the middle of a ring of 200 is reported with a mean of 8, while it serves all 200 and holds all their positions. The alternative is to count both directions.

@@ -44,7 +44,7 @@ With no file, the script is read from standard input. The same script and seed g
 These rules are in src/client.stet, and src/simulation.stet runs them.
 
 ## Scripts
-Each line is a setting or an event, and `#` starts a comment. Numbers are whole, and all but the seed are at most a billion. x grows to the east, and y to the north.
+Each line is a setting or an event, and `#` starts a comment. A line ends with a carriage return, a line feed, or the two in that order. Numbers are whole, and all but the seed are at most a billion. x grows to the east, and y to the north.
 
 | Setting, with its default | Meaning |
 |-|-|

@@ -141,7 +141,8 @@ table usage(verb: Str) -> Str {
 
 pub fn parse(text: Str) -> Script {
   var settings = Settings {}, timed = List<(Tick, Line)>()
-  for index, raw in text.trim_prefix("\u{feff}").lines() {
+  with_line_feeds = text.replace("\r\n", "\n").replace("\r", "\n")
+  for index, raw in with_line_feeds.trim_prefix("\u{feff}").lines() {
     line = Line { number: index + 1, words: raw.cut('#').0.words().list() }
     first = line.words.first() else continue
     if first[0].is_letter() { settings.read(line) } else { timed.push((line.ticks(first), line)) }

@@ -66,6 +66,8 @@ test "a crowd's members are numbered, and a star names those who are online" {
   expect mistake_in("0 join fan2 0 0\n0 crowd fan 3 0 0 9 1") == "2: fan2 is already online"
 }
 
+expect mistake_in("0 join ann\r0 0") == "1: expected TICK join NAME X Y"
+
 test "a comment ends at a bare carriage return" {
   expect parse("# two friends\r0 join ann 0 0 # first\r0 join bob 3 4\r").names == ["ann", "bob"]
   expect mistake_in("# one\r\n0 join ann 0 0\r\r0 join bob 3 4\n5 walk cy 1 0\r")
