@@ -77,3 +77,36 @@ test "a damaged script is refused or played, and never crashes" (position: u16, 
   plan = script.parse(input.utf8_lossy()) catch _ { return }
   expect summary.overview(plan, simulation.run(plan, 1), 10).contains("Searches")
 }
+
+const ring = """
+  latency 1 1
+  ticks 100
+  0 join mid 0 0
+  0 join p1 1990 200
+  0 join p2 1831 805
+  0 join p3 1493 1331
+  0 join p4 1008 1727
+  0 join p5 425 1954
+  0 join p6 -200 1990
+  0 join p7 -805 1831
+  0 join p8 -1331 1493
+  0 join p9 -1727 1008
+  0 join p10 -1954 425
+  0 join p11 -1990 -200
+  0 join p12 -1831 -805
+  0 join p13 -1493 -1331
+  0 join p14 -1008 -1727
+  0 join p15 -425 -1954
+  0 join p16 200 -1990
+  0 join p17 805 -1831
+  0 join p18 1331 -1493
+  0 join p19 1727 -1008
+  0 join p20 1954 -425
+  """
+
+test "the player in the middle of a ring is reported as serving all of it" with scenarios {
+  with_tool(() => {
+    expect run_command("", input: ring).stdout
+      .contains("Connections per player: mean 6.7, peak 20 (mid)\n")
+  })
+}
