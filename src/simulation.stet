@@ -149,10 +149,18 @@ fn World.run_clients(edit self, now: Tick) {
   }
 }
 
-spec fn counts_tick(before: Connections, after: Connections, contacts: Int) -> Bool {
+// A player's own contacts, and everyone else online who has it as a contact.
+spec fn connection_count(online: Map<PlayerId, Player>, id: PlayerId) -> Int {
+  player = online.get(id) else return 0
+  chosen = player.client.contacts
+  chosen.size
+    + online.count((other, peer) => peer.client.contacts.has(id) and not chosen.has(other))
+}
+
+spec fn counts_tick(before: Connections, after: Connections, count: Int) -> Bool {
   after.ticks == before.ticks + 1
-    and after.total == before.total + contacts
-    and after.peak == max(before.peak, contacts)
+    and after.total == before.total + count
+    and after.peak == max(before.peak, count)
 }
 
 fn World.keep_score(edit self, now: Tick) {
@@ -171,11 +179,11 @@ fn World.keep_score(edit self, now: Tick) {
     }
   }
 
-  // Each player who is online has this tick's contacts counted once, and nobody else has any.
+  // Each player who is online has this tick's connections counted once, and nobody else has any.
   claim @connections.size == old @connections.size
   claim every id, before in old @connections {
-    if @online.get(id) is some(player) {
-      counts_tick(before, @connections[id], player.client.contacts.size)
+    if @online.has(id) {
+      counts_tick(before, @connections[id], connection_count(@online, id))
     } else {
       @connections[id] == before
     }

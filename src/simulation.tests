@@ -280,8 +280,20 @@ fn Frame.clients_in_sight(self, a: PlayerId, b: PlayerId) -> (Int, Int)? {
   (one.joined, two.joined)
 }
 
+// Each connection once, whichever of its ends chose it, with the lower id first.
+fn Frame.links(self) -> Set<Pair> {
+  var links = Set<Pair>()
+  for id, _ in @bodies {
+    for peer in @contacts_of(id) { links.add((min(id, peer), max(id, peer))) }
+  }
+
+  links
+}
+
 fn modeled_connections(frames: [Frame], id: PlayerId) -> Connections {
-  sizes = frames.filter(frame => frame.bodies.has(id)).map(frame => frame.contacts_of(id).size)
+  sizes = frames
+    .filter(frame => frame.bodies.has(id))
+    .map(frame => frame.links().count(link => link.0 == id or link.1 == id))
   end = frames[frames.size - 1]
   Connections {
     ticks: sizes.size,
