@@ -21,17 +21,19 @@ The last of those prints:
     Missed encounters: 1
       tick 60: cy and eve, by teleport, in sight for 10 ticks
 
-    Connections per player: mean 1.7, peak 3 (ann)
+    Connections per player: mean 1.9, peak 4 (ann)
     Messages: 1093 sent, 129 lost
     Searches: 19
 
-    ann: mean 2.0, peak 3, ends with cy dee
-    bob: mean 1.7, peak 3, ends with cy
+    ann: mean 2.1, peak 4, ends with cy dee
+    bob: mean 1.8, peak 3, ends with cy
     cy: mean 2.3, peak 3, ends with ann bob
-    dee: mean 1.0, peak 2, ends with ann
-    eve: mean 1.5, peak 3, ends offline
+    dee: mean 1.3, peak 3, ends with ann
+    eve: mean 2.0, peak 4, ends offline
 
 An *encounter* is a run of ticks in which two players really are in sight of each other. It's *on time* if each has the other as a contact from its first tick, *late* if that comes later, and *missed* if it never does. Teleports and joins have their own rows, since nobody can see them coming.
+
+A player's *connections* at a tick are its own contacts, together with every online player who has it as a contact. A peer who is both counts once. Every mean and peak uses that count, but `ends with` and `ends alone` speak only of the contacts that the player chose.
 
 With no file, the script is read from standard input. The same script and seed give the same report. The exit code is 1 for a mistake in the script, 2 for a wrong option or an unreadable file, and 3 if output was lost.
 
@@ -90,7 +92,7 @@ On one core, 10,000 scattered players take about 45 seconds for 200 ticks. Where
 - Applying an event changes nothing that a client knows, unless it's that player's own join or disconnect. So a teleport doesn't make it forget anyone.
 - In its turn, a client greets its contacts and answers each message in the inbox that it's given, and all of that is handed to the network.
 - At each tick, the referee counts every pair in sight once, and no other pair. It carries on the pair's encounter from the tick before, or else starts one. A player who has just joined carries none on. An encounter's delay runs to the first tick at which each has the other as a contact, and no encounter is dropped.
-- At each tick that's scored, an online player's contacts are added once to its total and its peak, and an offline player's counts stay as they are.
+- At each tick that's scored, an online player's connections, whichever end chose them, are counted once in its total and its peak, and an offline player's counts stay as they are.
 
 ## What's only tested
 - What joins those proofs up: that the simulator applies the script, moves the players, runs the clients and scores them in that order, gives the clients and the referee the true positions, and carries the messages. Whole runs' encounters, with their causes, and connection counts are compared with a simple model. That model takes each tick's contacts from the simulator.

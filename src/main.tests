@@ -21,15 +21,15 @@ const crossing_report = """
   Missed encounters: 1
     tick 60: cy and eve, by teleport, in sight for 10 ticks
 
-  Connections per player: mean 1.7, peak 3 (ann)
+  Connections per player: mean 1.9, peak 4 (ann)
   Messages: 1093 sent, 129 lost
   Searches: 19
 
-  ann: mean 2.0, peak 3, ends with cy dee
-  bob: mean 1.7, peak 3, ends with cy
+  ann: mean 2.1, peak 4, ends with cy dee
+  bob: mean 1.8, peak 3, ends with cy
   cy: mean 2.3, peak 3, ends with ann bob
-  dee: mean 1.0, peak 2, ends with ann
-  eve: mean 1.5, peak 3, ends offline
+  dee: mean 1.3, peak 3, ends with ann
+  eve: mean 2.0, peak 4, ends offline
   """
 
 test "the example's report" with scenarios {

@@ -15,7 +15,7 @@ pub data Connections {
   ticks: Int = 0,
   total: Int = 0,
   peak: Int = 0,
-  at_end: List<PlayerId>? = none,  // This is none if the player ended offline.
+  at_end: List<PlayerId>? = none,  // The contacts that it chose, or none if it ended offline.
 }
 
 pub data Results {
@@ -149,12 +149,52 @@ fn World.run_clients(edit self, now: Tick) {
   }
 }
 
+// Whether `peer` has the player as a contact, without being one of the player's own.
+spec fn is_watcher(peer_id: PlayerId, peer: Player, id: PlayerId, player: Player) -> Bool {
+  peer.client.contacts.has(id) and not player.client.contacts.has(peer_id)
+}
+
 // A player's own contacts, and everyone else online who has it as a contact.
 spec fn connection_count(online: Map<PlayerId, Player>, id: PlayerId) -> Int {
   player = online.get(id) else return 0
-  chosen = player.client.contacts
-  chosen.size
-    + online.count((other, peer) => peer.client.contacts.has(id) and not chosen.has(other))
+  player.client.contacts.size + online.count((other, peer) => is_watcher(other, peer, id, player))
+}
+
+// For each player, the connections that only the other end chose.
+fn count_watchers(online: Map<PlayerId, Player>, players: Size) -> List<Int> {
+  claim result.size == players
+  claim every id, player in online {
+    if id < players {
+      player.client.contacts.size + result[id] == connection_count(online, id)
+    }
+  }
+
+  var watchers = List.filled(players, 0)
+  for peer_id, peer in online {
+    invariant every id, player in online {
+      if id < players {
+        watchers[id]
+            + _rest.entry_list().count(entry => is_watcher(entry.key, entry.value, id, player))
+          == online.count((other, its) => is_watcher(other, its, id, player))
+      }
+    }
+
+    spec before = watchers
+    for contact in peer.client.contacts {
+      invariant every id, player in online {
+        if id < players {
+          watchers[id] - before[id]
+            == if is_watcher(peer_id, peer, id, player) and not _rest.has(id) { 1 } else { 0 }
+        }
+      }
+
+      if online.get(contact) is some(watched) and not watched.client.contacts.has(peer_id) {
+        watchers[contact] += 1
+      }
+    }
+  }
+
+  watchers
 }
 
 spec fn counts_tick(before: Connections, after: Connections, count: Int) -> Bool {
@@ -196,19 +236,21 @@ fn World.keep_score(edit self, now: Tick) {
   // A player may have left and joined again since the last tick.
   @referee.end_encounters(id => @online.get(id) is some(player) and player.arrival is :join)
   @referee.observe(now, present, (from, to) => @online[from].client.contacts.has(to))
+  watchers = count_watchers(@online, @connections.size)
   for id, player in @online {
     invariant every other, before in old @connections {
-      if @online.get(other) is some(done) and not _rest.has(other) {
-        counts_tick(before, @connections[other], done.client.contacts.size)
+      if @online.has(other) and not _rest.has(other) {
+        counts_tick(before, @connections[other], connection_count(@online, other))
       } else {
         @connections[other] == before
       }
     }
 
+    count = player.client.contacts.size + watchers[id]
     edit counts = @connections[id]
     counts.ticks += 1
-    counts.total += player.client.contacts.size
-    counts.peak = max(counts.peak, player.client.contacts.size)
+    counts.total += count
+    counts.peak = max(counts.peak, count)
   }
 }
 

@@ -342,7 +342,7 @@ test "a run's connection counts and encounters agree with a model" (
   expect results.encounters.sorted_by(each => each.pair) == expected
 }
 
-test "a player's connections are the contacts it chose, over the ticks for which it was online" {
+test "a mutual contact counts once, over the ticks for which the player was online" {
   // Ann's search reaches Bob at tick 1, and his reaches her. She last hears of him from tick 9, and
   // so forgets him at tick 15. He is back at tick 18, and she hears of it at tick 19.
   text = "latency 1 1\ntimeout 5\nticks 20\n0 join ann 0 0\n0 join bob 9 0\n10 disconnect bob\n18 join bob 0 9"

@@ -3,8 +3,9 @@
 set -eu
 
 # 2,000 players lose a tenth of their messages. One crosses the map, and then 111 disconnect.
-# At this density and speed, about 9,000 pairs walk into sight after the warmup.
-"$PROGRAM" > out <<END
+# At this density and speed, about 9,000 pairs walk into sight after the warmup. The peak of
+# connections comes in the first ticks, when many pick the same senior player from the lobby.
+"$PROGRAM" --players > out <<END
 ticks 200
 warmup 100
 0 crowd fan 2000 0 0 2200 4
@@ -13,12 +14,13 @@ warmup 100
 110 teleport ann 2000 2000
 150 disconnect fan5*
 END
-cat out
+grep -v ', ends ' out
 awk '
   /^by walk/ { walks = $3 > 8000 && $4 >= 0.97 * $3 && $6 <= 0.002 * $3 }
   /^by teleport/ { teleport = $5 > 0 }
-  /^Connections/ { connections = $5 + 0 < 10 && $7 < 30 }
-  END { exit !(walks && teleport && connections) }
+  /^Connections/ { connections = $5 + 0 < 12 && $7 < 70 }
+  /, ends with/ { players++; chosen += NF - 7; if (NF - 7 >= 30) hoards = 1 }
+  END { exit !(walks && teleport && connections && chosen < 10 * players && !hoards) }
 ' out
 
 most=1000000000
