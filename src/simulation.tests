@@ -351,3 +351,9 @@ test "a mutual contact counts once, over the ticks for which the player was onli
     Connections { ticks: 12, total: 10, peak: 1, at_end: [0] },
   ]
 }
+
+test "a teleport next to one's lookout is missed if no message gets through" {
+  text =
+    "latency 1 1\nticks 60\n0 join ann 0 0\n0 join bob 1000 0\n30 loss 100\n40 teleport bob 5 0"
+  expect played(text, 1).encounters.map(each => (each.outcome(), each.ticks)) == [(:missed, 20)]
+}
