@@ -153,6 +153,13 @@ pub fn Client.update(edit self, now: Tick, motion: Motion, inbox: [Message]) {
   @contacts = contacts.choose(@view, @rules.sight)
 }
 
+// Whether the peer's newest report, carried forward to now, puts it within sight.
+pub spec fn Client.believes_in_sight(self, player: PlayerId) -> Bool {
+  @known.peers.get(player) is some(peer)
+    and squared_gap(@motion.position, peer.report.position_at(@known.now))
+      <= @rules.sight * @rules.sight
+}
+
 spec fn Client.is_own(self, report: Report) -> Bool {
   report.player == @known.owner and report.tick == @known.now and report.motion == @motion
 }

@@ -81,6 +81,11 @@ pub spec fn Referee.is_ready_for(self, now: Int) -> Bool {
   every _, at in @ongoing { @encounters[at].start + @encounters[at].ticks == now }
 }
 
+// The pair's encounter, if one is going on.
+pub spec fn Referee.current(self, pair: Pair) -> Encounter? {
+  @encounters.get(try @ongoing.get(pair))
+}
+
 // Whether none of the player's encounters that are going on began before `tick`.
 pub spec fn Referee.has_none_before(self, player: PlayerId, tick: Int) -> Bool {
   every pair, at in @ongoing {

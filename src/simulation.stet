@@ -203,6 +203,14 @@ spec fn counts_tick(before: Connections, after: Connections, count: Int) -> Bool
     and after.peak == max(before.peak, count)
 }
 
+// Whether each has the other within sight, by its own estimate of where the other is.
+spec fn World.are_in_touch(self, pair: Pair) -> Bool {
+  @online.get(pair.0) is some(one)
+    and @online.get(pair.1) is some(two)
+    and one.client.believes_in_sight(pair.1)
+    and two.client.believes_in_sight(pair.0)
+}
+
 fn World.keep_score(edit self, now: Tick) {
   proved require @referee.is_ready_for(now)
   claim @referee.is_ready_for(now + 1)
@@ -218,6 +226,21 @@ fn World.keep_score(edit self, now: Tick) {
       @online.get(pair.0)?.arrival == :join or @online.get(pair.1)?.arrival == :join
     }
   }
+
+  // An encounter is missed until the two are in touch, and then it's late by the ticks before that.
+  claim every pair: Pair {
+    if @referee.current(pair) is some(each) {
+      earlier: Int? = if each.start == now { none } else { (old @referee).current(pair)?.delay }
+      if earlier is none and @are_in_touch(pair) {
+        each.delay is some(delay) and each.start + delay == now
+      } else {
+        each.delay == earlier
+      }
+    }
+  }
+
+  // Scoring changes nothing that the clients or the network go by.
+  claim identical(self, World { ..old self, referee: @referee, connections: @connections })
 
   // Each player who is online has this tick's connections counted once, and nobody else has any.
   claim @connections.size == old @connections.size
@@ -254,7 +277,7 @@ fn World.keep_score(edit self, now: Tick) {
   }
 }
 
-pub fn run(plan: Script, seed: Int) -> Results {
+fn play(plan: Script, seed: Int) -> World {
   var world = World(plan, seed), next_event = 0
   for now in 0..plan.settings.ticks {
     world.move_players()
@@ -267,6 +290,11 @@ pub fn run(plan: Script, seed: Int) -> Results {
     world.keep_score(now)
   }
 
+  world
+}
+
+pub fn run(plan: Script, seed: Int) -> Results {
+  var world = play(plan, seed)
   for id, player in world.online {
     world.connections[id].at_end = player.client.contacts.keys().sorted()
   }

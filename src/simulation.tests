@@ -218,8 +218,8 @@ test "the warmup leaves the counts of connections, messages and searches alone" 
   expect played("{head_on}\n0 loss 10\nwarmup 100", seed) == Results { ..whole, encounters: [] }
 }
 
-// A model of a whole run's results. It moves the players itself, and only asks the simulator who
-// has whom as a contact, by playing the script up to each tick in turn.
+// A model of a whole run's results. It moves the players itself, and only asks the simulator for
+// each client's contacts and the reports that it holds, by playing the script up to each tick.
 type Act =
   | place(Who, Spot, Spot)
   | steer(Who, Spot, Spot)
@@ -229,8 +229,8 @@ type Act =
 
 data Body { x: Int, y: Int, east: Int = 0, north: Int = 0, arrival: Arrival, joined: Int }
 
-// Who is online at one tick, and their contacts.
-data Frame { bodies: Map<PlayerId, Body>, contacts: List<List<PlayerId>?> }
+// Who is online at one tick, and their clients.
+data Frame { now: Int, bodies: Map<PlayerId, Body>, clients: Map<PlayerId, Client> }
 
 type Stage { script: Text, ids: Map<Int, PlayerId> = Map(), bodies: Map<PlayerId, Body> = Map() }
 
@@ -263,12 +263,21 @@ fn Stage.play_tick(edit self, now: Int, acts: [Act], seed: Int) -> Frame {
   }
 
   for act in acts { @perform(now, act) }
-  so_far = played("{@script}ticks {now + 1}", seed)
-  Frame { bodies: @bodies, contacts: so_far.connections.map(each => each.at_end) }
+  so_far = play(script.parse("{@script}ticks {now + 1}"), seed)
+  clients = Map.of_pairs(so_far.online.map((id, player) => (id, player.client)))
+  Frame { now, bodies: @bodies, clients }
 }
 
-fn Frame.contacts_of(self, id: PlayerId) -> List<PlayerId> {
-  @contacts[id] else panic("the simulator has a player offline who should be online")
+fn Frame.contacts_of(self, id: PlayerId) -> List<PlayerId> { @clients[id].contacts.keys().sorted() }
+
+// Whether the report that `id` holds of `other` would put it within sight by now.
+fn Frame.thinks_near(self, id: PlayerId, other: PlayerId) -> Bool {
+  seen = @clients[id].view.first_where(each => each.report.player == other) else return false
+  age = @now - seen.report.tick
+  Motion { position, velocity } = seen.report.motion
+  east = position.x + age * velocity.east - @bodies[id].x
+  north = position.y + age * velocity.north - @bodies[id].y
+  east.pow(2) + north.pow(2) <= 100 * 100
 }
 
 // If the two are in sight, the ticks at which they joined, which tell their clients from earlier
@@ -310,7 +319,7 @@ fn modeled_encounters(frames: [Frame], a: PlayerId, b: PlayerId) -> List<Encount
     if seen[start] is none or (start > 0 and seen[start - 1] == seen[start]) { continue }
     ticks = seen[start..].find_where(clients => clients != seen[start]) else (frames.size - start)
     delay = frames[start..start + ticks].find_where(
-      frame => frame.contacts_of(a).has(b) and frame.contacts_of(b).has(a)
+      frame => frame.thinks_near(a, b) and frame.thinks_near(b, a)
     )
     cause: Arrival = match (first.bodies[a].arrival, first.bodies[b].arrival) {
       (:join, _) | (_, :join) => :join
