@@ -2,8 +2,7 @@
 
 ## Open questions
 - **May a carriage return stand between the words of one line?** Taken as no, since it always ends the line. So `0 join ann`, a carriage return and `0 0` is a mistake. That's the one exception to the owner's wish that a script that used to be read in full should still run the same.
-- **When is an introduction late?** When two players are in sight of each other for a tick or more before each has the other as a contact. If that never happens while they're in sight, the encounter is missed.
-- **Is being contacts once enough?** Taken as yes. So a pair who lose touch while in sight aren't reported, and a teleport next to one's lookout is on time even if no message gets through. The alternative is to score each tick in which either doesn't know that the other is in sight.
+- **Is being in touch once enough?** Taken as yes. So a pair who lose touch while in sight aren't reported. The alternative is to score each tick in which either doesn't know that the other is in sight.
 
 ## Rules that must always hold
 1. Every position other than mine is in exactly one of my sectors, even on a boundary.
@@ -14,6 +13,7 @@
 6. When I teleport, I start a fresh search, and no search goes around forever.
 7. The report counts every encounter once: as on time, late or missed.
 8. A connection between two online players counts once at each of its ends, whichever of them chose it.
+9. Scoring never changes what clients do: their contacts, messages and searches.
 
 ## Other rules
 - A player finds its first peer through a lobby, which knows only who is online, and names one of them at random.
@@ -37,7 +37,7 @@
 - A player who joins again remembers nobody, and its link keeps its loss.
 - A message's loss is decided when it's sent. One that arrives for an offline player is dropped, and isn't counted as lost.
 - The world ends a billion units from the origin along each axis, and players slide along that edge.
-- An encounter that's still unconnected when the run ends, or when a player disconnects, is missed. A player who joins again starts new encounters, even at the same tick.
+- An encounter ends when the run does, or when a player disconnects, and is missed if the two haven't been in touch by then. A player who joins again starts new encounters, even at the same tick.
 - A contact who has disconnected counts as a connection of the player who chose it, until it's dropped.
 - The warmup doesn't affect the counts of connections, messages and searches.
 - Late and missed encounters don't change the exit code.

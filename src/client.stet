@@ -160,6 +160,14 @@ pub spec fn Client.believes_in_sight(self, player: PlayerId) -> Bool {
       <= @rules.sight * @rules.sight
 }
 
+pub fn Client.sees(self, player: PlayerId) -> Bool {
+  claim result == @believes_in_sight(player)
+  claim never panics
+
+  at = @known.peers.position(player) else return false
+  @view[at].squared_distance <= @rules.sight * @rules.sight
+}
+
 spec fn Client.is_own(self, report: Report) -> Bool {
   report.player == @known.owner and report.tick == @known.now and report.motion == @motion
 }

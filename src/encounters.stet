@@ -17,7 +17,7 @@ pub data Encounter {
   cause: Arrival,
   start: Tick,
   ticks: Int = 0,
-  delay: Int? = none,  // The ticks that passed before each had the other as a contact.
+  delay: Int? = none,  // The ticks that passed before the two were first in touch.
 }
 
 pub type Outcome = on_time | late | missed
@@ -99,14 +99,14 @@ pub spec fn restarts(before: Referee, after: Referee, pair: Pair) -> Bool {
 }
 
 // Whether the pair has an encounter that includes `now`. It's the one that the pair had at the last
-// tick, if there was one, and its delay ends when the two are first connected.
+// tick, if there was one, and its delay ends when the two are first in touch.
 spec fn counts(
   before: Referee,
   ongoing: Map<Pair, Size>,
   encounters: [Encounter],
   pair: Pair,
   now: Tick,
-  is_connected: Bool,
+  is_in_touch: Bool,
 ) -> Bool {
   at = ongoing.get(pair) else return false
   if at >= encounters.size { return false }
@@ -123,7 +123,7 @@ spec fn counts(
     } else {
       at >= before.encounters.size and each.start == now
     })
-    and (if earlier is none and is_connected {
+    and (if earlier is none and is_in_touch {
       each.delay is some(delay) and each.start + delay == now
     } else {
       each.delay == earlier
@@ -141,12 +141,13 @@ pub fn Referee.end_encounters(edit self, is_chosen: fn(PlayerId) -> Bool) {
   @ongoing.retain((pair, _) => not is_chosen(pair.0) and not is_chosen(pair.1))
 }
 
-// Call this once for each tick, in order, with the players who are online.
+// Call this once for each tick, in order, with the players who are online. `sees` says whether one
+// player thinks that another is within sight, and two are in touch if each does.
 pub fn Referee.observe(
   edit self,
   now: Tick,
   online: [Presence],
-  has_contact: fn(PlayerId, PlayerId) -> Bool,
+  sees: fn(PlayerId, PlayerId) -> Bool,
 ) {
   proved require @is_ready_for(now) and are_distinct(online)
   claim @is_ready_for(now + 1)
@@ -160,7 +161,7 @@ pub fn Referee.observe(
         @encounters,
         pair,
         now,
-        has_contact(pair.0, pair.1) and has_contact(pair.1, pair.0),
+        sees(pair.0, pair.1) and sees(pair.1, pair.0),
       )
     } else {
       not @ongoing.has(pair)
@@ -178,14 +179,7 @@ pub fn Referee.observe(
       and every at, before in old @encounters { carries_on(before, @encounters[at]) }
     invariant every its: Pair {
       if lists(found[..done], its) {
-        counts(
-          old self,
-          @ongoing,
-          @encounters,
-          its,
-          now,
-          has_contact(its.0, its.1) and has_contact(its.1, its.0),
-        )
+        counts(old self, @ongoing, @encounters, its, now, sees(its.0, its.1) and sees(its.1, its.0))
       } else {
         @ongoing.get(its) == (old @ongoing).get(its)
       }
@@ -204,7 +198,7 @@ pub fn Referee.observe(
     at = @ongoing.get_or_insert(pair, @encounters.size)
     if at == @encounters.size { @encounters.push(Encounter { pair, cause, start: now }) }
     edit encounter = @encounters[at]
-    if encounter.delay is none and has_contact(pair.0, pair.1) and has_contact(pair.1, pair.0) {
+    if encounter.delay is none and sees(pair.0, pair.1) and sees(pair.1, pair.0) {
       encounter.delay = encounter.ticks
     }
 

@@ -1,7 +1,7 @@
 type Small = Int where 0 <= it <= 3
 
 // One of three players, at one tick.
-data State { is_online: Bool, x: Small, y: Small, arrival: Arrival, contacts: [Bool; 3] }
+data State { is_online: Bool, x: Small, y: Small, arrival: Arrival, sees: [Bool; 3] }
 
 type Frame = [State; 3]
 
@@ -16,7 +16,7 @@ fn observed(frames: [Frame]) -> List<Encounter> {
       }
     }
 
-    referee.observe(now, online, (from, to) => frame[from].contacts[to])
+    referee.observe(now, online, (from, to) => frame[from].sees[to])
   }
 
   referee.encounters
@@ -34,7 +34,7 @@ fn modeled(frames: [Frame], a: PlayerId, b: PlayerId) -> List<Encounter> {
     if not seen[start] or (start > 0 and seen[start - 1]) { continue }
     ticks = seen[start..].find(false) else (frames.size - start)
     during = frames[start..start + ticks]
-    delay = during.find_where(frame => frame[a].contacts[b] and frame[b].contacts[a])
+    delay = during.find_where(frame => frame[a].sees[b] and frame[b].sees[a])
     both = [first[a].arrival, first[b].arrival]
     cause: Arrival = if both.has(:join) {
       :join
@@ -55,7 +55,7 @@ test "every encounter is counted once, as a simple model counts it" (frames: Lis
     == modeled(frames, 0, 1) + modeled(frames, 0, 2) + modeled(frames, 1, 2)
 }
 
-test "an encounter is on time, late, or missed if only one side connects" {
+test "an encounter is on time, late, or missed if only one side sees the other" {
   var referee = Referee(5)
   online =
     [0, 1, 2].map(player => Presence { player, position: Point { x: 0, y: 0 }, arrival: :walk })

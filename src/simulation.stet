@@ -258,7 +258,7 @@ fn World.keep_score(edit self, now: Tick) {
 
   // A player may have left and joined again since the last tick.
   @referee.end_encounters(id => @online.get(id) is some(player) and player.arrival is :join)
-  @referee.observe(now, present, (from, to) => @online[from].client.contacts.has(to))
+  @referee.observe(now, present, (from, to) => @online[from].client.sees(to))
   watchers = count_watchers(@online, @connections.size)
   for id, player in @online {
     invariant every other, before in old @connections {
