@@ -110,3 +110,11 @@ test "the player in the middle of a ring is reported as serving all of it" with 
       .contains("Connections per player: mean 6.7, peak 20 (mid)\n")
   })
 }
+
+test "two players who forget each other side by side have lost touch" with scenarios {
+  input = "latency 1 1\nticks 200\n0 join ann 0 0\n0 join bob 5 0\n30 loss 100\n"
+  with_tool(() => {
+    expect run_command("", input: input).stdout
+      .contains("Lost touch: 1\n  tick 0: ann and bob, by join, out of touch for 150 ticks\n")
+  })
+}
