@@ -27,6 +27,9 @@ pub fn Encounter.outcome(self) -> Outcome {
   if delay == 0 { :on_time } else { :late }
 }
 
+// All the ticks that the report's lists show for it.
+pub spec fn Encounter.ticks_listed(self) -> Int { @delay else @ticks }
+
 pub type Referee {
   sight: Distance,
   pub readonly encounters: List<Encounter> = [],

@@ -239,6 +239,19 @@ fn World.keep_score(edit self, now: Tick) {
     }
   }
 
+  // Each tick out of touch shows in exactly one figure, and a tick in touch shows in none.
+  claim every pair: Pair {
+    if @referee.current(pair) is some(each) {
+      earlier = if each.start < now and (old @referee).current(pair) is some(was) {
+        was.ticks_listed()
+      } else {
+        0
+      }
+
+      each.ticks_listed() == earlier + if @are_in_touch(pair) { 0 } else { 1 }
+    }
+  }
+
   // Scoring changes nothing that the clients or the network go by.
   claim identical(self, World { ..old self, referee: @referee, connections: @connections })
 

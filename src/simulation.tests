@@ -1,3 +1,5 @@
+import ./summary
+
 fn played(text: Str, seed: Int) -> Results { run(script.parse(text), seed) }
 
 fn Results.outcomes(self, a: PlayerId, b: PlayerId) -> List<encounters.Outcome> {
@@ -280,6 +282,10 @@ fn Frame.thinks_near(self, id: PlayerId, other: PlayerId) -> Bool {
   east.pow(2) + north.pow(2) <= 100 * 100
 }
 
+fn Frame.are_in_touch(self, a: PlayerId, b: PlayerId) -> Bool {
+  @thinks_near(a, b) and @thinks_near(b, a)
+}
+
 // If the two are in sight, the ticks at which they joined, which tell their clients from earlier
 // ones.
 fn Frame.clients_in_sight(self, a: PlayerId, b: PlayerId) -> (Int, Int)? {
@@ -318,9 +324,7 @@ fn modeled_encounters(frames: [Frame], a: PlayerId, b: PlayerId) -> List<Encount
   for start, first in frames {
     if seen[start] is none or (start > 0 and seen[start - 1] == seen[start]) { continue }
     ticks = seen[start..].find_where(clients => clients != seen[start]) else (frames.size - start)
-    delay = frames[start..start + ticks].find_where(
-      frame => frame.thinks_near(a, b) and frame.thinks_near(b, a)
-    )
+    delay = frames[start..start + ticks].find_where(frame => frame.are_in_touch(a, b))
     cause: Arrival = match (first.bodies[a].arrival, first.bodies[b].arrival) {
       (:join, _) | (_, :join) => :join
       (:teleport, _) | (_, :teleport) => :teleport
@@ -349,6 +353,27 @@ test "a run's connection counts and encounters agree with a model" (
   }
 
   expect results.encounters.sorted_by(each => each.pair) == expected
+}
+
+test "the figures in a report's lists add up to the ticks that each pair spent out of touch" (
+  acts: [[Act; 3]; 20],
+  seed: Int,
+) {
+  var stage = Stage { script: "timeout 5\nrecheck 4\n" }, frames = List<Frame>()
+  for now, each in acts { frames.push(stage.play_tick(now, each, seed)) }
+  plan = script.parse("{stage.script}ticks {acts.size}")
+  results = run(plan, seed)
+  report = summary.overview(plan, results, results.encounters.size)
+  for a in 0..plan.names.size {
+    for b in a + 1..plan.names.size {
+      figures = report.lines()
+        .filter(line => line.contains(": p{a} and p{b},"))
+        .flat_map(line => line.words().filter_map(word => word.to_int()))
+      expect figures.sum() == frames.count(
+        frame => frame.clients_in_sight(a, b) is not none and not frame.are_in_touch(a, b)
+      )
+    }
+  }
 }
 
 test "a mutual contact counts once, over the ticks for which the player was online" {
