@@ -2,7 +2,6 @@
 
 ## Open questions
 - **May a carriage return stand between the words of one line?** Taken as no, since it always ends the line. So `0 join ann`, a carriage return and `0 0` is a mistake. That's the one exception to the owner's wish that a script that used to be read in full should still run the same.
-- **Is being in touch once enough?** Taken as yes. So a pair who lose touch while in sight aren't reported. The alternative is to score each tick in which either doesn't know that the other is in sight.
 
 ## Rules that must always hold
 1. Every position other than mine is in exactly one of my sectors, even on a boundary.
@@ -11,7 +10,7 @@
 4. I never drop my only live contact in a sector merely because it's far away.
 5. A neighbor who knows that my path and another's are converging introduces us.
 6. When I teleport, I start a fresh search, and no search goes around forever.
-7. The report counts every encounter once: as on time, late or missed.
+7. The report's table counts every encounter once: as on time, late or missed. Each of its ticks out of touch shows in exactly one figure: late, missed or lost touch.
 8. A connection between two online players counts once at each of its ends, whichever of them chose it.
 9. Scoring never changes what clients do: their contacts, messages and searches.
 
@@ -40,4 +39,5 @@
 - An encounter ends when the run does, or when a player disconnects, and is missed if the two haven't been in touch by then. A player who joins again starts new encounters, even at the same tick.
 - A contact who has disconnected counts as a connection of the player who chose it, until it's dropped.
 - The warmup doesn't affect the counts of connections, messages and searches.
-- Late and missed encounters don't change the exit code.
+- Of two encounters with the same figure, a list puts the earlier first, and then the one whose players first joined sooner.
+- Late introductions, missed encounters and lost touch don't change the exit code.

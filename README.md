@@ -1,6 +1,6 @@
 # lookout
 
-Tests whether a crowd of players can find each other with no server that holds their positions. It plays a script of movements, losses and disconnects on a simulated network, and reports late introductions, missed encounters and connection counts.
+Tests whether a crowd of players can find each other with no server that holds their positions. It plays a script of movements, losses and disconnects on a simulated network, and reports late introductions, missed encounters, lost touch and connection counts.
 
     stet build
     tmp/main examples/festival.txt --seed 7 --top 3
@@ -21,6 +21,8 @@ The last of those prints:
     Missed encounters: 1
       tick 60: cy and eve, by teleport, in sight for 10 ticks
 
+    Lost touch: 0
+
     Connections per player: mean 1.9, peak 4 (ann)
     Messages: 1093 sent, 129 lost
     Searches: 19
@@ -32,6 +34,8 @@ The last of those prints:
     eve: mean 2.0, peak 4, ends offline
 
 An *encounter* is a run of ticks in which two players really are in sight of each other. They're *in touch* at a tick when each, by its own estimate of where the other is, has the other within sight. Being a distant lookout isn't enough. The encounter is *on time* if they're in touch at its first tick, *late* by the ticks until they first are, and *missed* if they never are. Teleports and joins have their own rows, since nobody can see them coming.
+
+An encounter is listed under *lost touch* if the two were in touch, and at a later tick of it weren't. Its figure adds up all such ticks, however many gaps there were. It still counts once in the table, as on time or late. Each list has the largest figure first, and `--top` sets how many it shows.
 
 A player's *connections* at a tick are its own contacts, together with every online player who has it as a contact. A peer who is both counts once. Every mean and peak uses that count, but `ends with` and `ends alone` speak only of the contacts that the player chose.
 
@@ -92,12 +96,13 @@ On one core, 10,000 scattered players take about 45 seconds for 200 ticks. Where
 - Applying an event changes nothing that a client knows, unless it's that player's own join or disconnect. So a teleport doesn't make it forget anyone.
 - In its turn, a client greets its contacts and answers each message in the inbox that it's given, and all of that is handed to the network.
 - At each tick, the referee counts every pair in sight once, and no other pair. It carries on the pair's encounter from the tick before, or else starts one. A player who has just joined carries none on. An encounter's delay runs to the first tick at which the two are in touch, by their clients' estimates, and no encounter is dropped.
+- Each tick of an encounter at which the two are out of touch is counted in exactly one figure: late, missed or lost touch. A tick in touch is counted in none. Printing those figures is only tested.
 - At each tick that's scored, an online player's connections, whichever end chose them, are counted once in its total and its peak, and an offline player's counts stay as they are.
 - Scoring a tick changes nothing but the score: no client, no message and no random choice.
 
 ## What's only tested
 - What joins those proofs up: that the simulator applies the script, moves the players, runs the clients and scores them in that order, gives the clients and the referee the true positions, and carries the messages. Whole runs' encounters, with their causes, and connection counts are compared with a simple model. That model takes from the simulator each tick's contacts, and the reports that each client holds.
-- Turning the counts into the report: on time, late or missed, the warmup, the table, the lists and the means.
+- Turning the counts into the report: on time, late, missed or lost touch, the warmup, the table, the lists and the means.
 - Reading scripts, the network's losses and delays, the lobby, the crowds' paths, and when routine searches are due.
 - That the crowd as a whole comes together, and mends itself after losses, blackouts and disconnects. A lookout is the nearest peer that a client *knows*, and on rare occasions it hasn't been told of a nearer one, or of anyone in that sector. Coming together relies on the routine searches, even if nothing is lost.
 

@@ -18,6 +18,7 @@ pub data Encounter {
   start: Tick,
   ticks: Int = 0,
   delay: Int? = none,  // The ticks that passed before the two were first in touch.
+  lapsed: Int = 0,     // The ticks after that at which they weren't, in however many gaps.
 }
 
 pub type Outcome = on_time | late | missed
@@ -28,7 +29,7 @@ pub fn Encounter.outcome(self) -> Outcome {
 }
 
 // All the ticks that the report's lists show for it.
-pub spec fn Encounter.ticks_listed(self) -> Int { @delay else @ticks }
+pub spec fn Encounter.ticks_listed(self) -> Int { (@delay else @ticks) + @lapsed }
 
 pub type Referee {
   sight: Distance,
@@ -37,7 +38,12 @@ pub type Referee {
 }
   claim every pair, at in @ongoing { at < @encounters.size and @encounters[at].pair == pair }
   claim every each in @encounters {
-    each.ticks > 0 and if each.delay is some(delay) { 0 <= delay < each.ticks }
+    each.ticks > 0
+      and if each.delay is some(delay) {
+        delay >= 0 and each.lapsed >= 0 and delay + each.lapsed < each.ticks
+      } else {
+        each.lapsed == 0
+      }
   }
   claim every method {
     @encounters.size >= old @encounters.size
@@ -50,6 +56,7 @@ spec fn carries_on(before: Encounter, after: Encounter) -> Bool {
     and after.cause == before.cause
     and after.start == before.start
     and after.ticks >= before.ticks
+    and after.lapsed >= before.lapsed
     and (before.delay is none or after.delay == before.delay)
 }
 
@@ -102,7 +109,8 @@ pub spec fn restarts(before: Referee, after: Referee, pair: Pair) -> Bool {
 }
 
 // Whether the pair has an encounter that includes `now`. It's the one that the pair had at the last
-// tick, if there was one, and its delay ends when the two are first in touch.
+// tick, if there was one. Its delay ends when the two are first in touch, and each later tick at
+// which they aren't has lapsed.
 spec fn counts(
   before: Referee,
   ongoing: Map<Pair, Size>,
@@ -123,8 +131,10 @@ spec fn counts(
   each.start + each.ticks == now + 1
     and (if before.ongoing.get(pair) is some(was) {
       at == was
+        and each.lapsed
+          == before.encounters[was].lapsed + if earlier is none or is_in_touch { 0 } else { 1 }
     } else {
-      at >= before.encounters.size and each.start == now
+      at >= before.encounters.size and each.start == now and each.lapsed == 0
     })
     and (if earlier is none and is_in_touch {
       each.delay is some(delay) and each.start + delay == now
@@ -201,10 +211,9 @@ pub fn Referee.observe(
     at = @ongoing.get_or_insert(pair, @encounters.size)
     if at == @encounters.size { @encounters.push(Encounter { pair, cause, start: now }) }
     edit encounter = @encounters[at]
-    if encounter.delay is none and sees(pair.0, pair.1) and sees(pair.1, pair.0) {
-      encounter.delay = encounter.ticks
-    }
-
+    is_in_touch = sees(pair.0, pair.1) and sees(pair.1, pair.0)
+    if is_in_touch and encounter.delay is none { encounter.delay = encounter.ticks }
+    if not is_in_touch and encounter.delay is not none { encounter.lapsed += 1 }
     encounter.ticks += 1
   }
 

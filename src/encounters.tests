@@ -34,7 +34,9 @@ fn modeled(frames: [Frame], a: PlayerId, b: PlayerId) -> List<Encounter> {
     if not seen[start] or (start > 0 and seen[start - 1]) { continue }
     ticks = seen[start..].find(false) else (frames.size - start)
     during = frames[start..start + ticks]
-    delay = during.find_where(frame => frame[a].sees[b] and frame[b].sees[a])
+    in_touch = during.map(frame => frame[a].sees[b] and frame[b].sees[a])
+    delay = in_touch.find(true)
+    lapsed = in_touch[delay else ticks..].count(each => not each)
     both = [first[a].arrival, first[b].arrival]
     cause: Arrival = if both.has(:join) {
       :join
@@ -44,7 +46,7 @@ fn modeled(frames: [Frame], a: PlayerId, b: PlayerId) -> List<Encounter> {
       :walk
     }
 
-    found.push(Encounter { pair: (a, b), cause, start, ticks, delay })
+    found.push(Encounter { pair: (a, b), cause, start, ticks, delay, lapsed })
   }
 
   found

@@ -21,6 +21,8 @@ const crossing_report = """
   Missed encounters: 1
     tick 60: cy and eve, by teleport, in sight for 10 ticks
 
+  Lost touch: 0
+
   Connections per player: mean 1.9, peak 4 (ann)
   Messages: 1093 sent, 129 lost
   Searches: 19

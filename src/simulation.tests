@@ -134,6 +134,12 @@ test "the warmup leaves out only the encounters that began before its end" {
   expect played(text, 1).encounters.map(each => each.pair) == [(0, 2), (1, 2)]
 }
 
+test "touch that's lost after the warmup is left out if the encounter began before its end" {
+  text = "warmup 5\nlatency 1 1\n0 join a 0 0\n4 join b 0 0\n5 join c 0 0\n30 loss 100"
+  expect played(text, 1).encounters.map(each => (each.pair, each.lapsed))
+    == [((0, 2), 50), ((1, 2), 50)]
+}
+
 const settled_crowd = "ticks 200\nwarmup 50\n0 crowd fan 50 0 0 300 4\n"
 
 test "a settled crowd misses nobody, and looking ahead more than halves what's late" {
@@ -324,14 +330,16 @@ fn modeled_encounters(frames: [Frame], a: PlayerId, b: PlayerId) -> List<Encount
   for start, first in frames {
     if seen[start] is none or (start > 0 and seen[start - 1] == seen[start]) { continue }
     ticks = seen[start..].find_where(clients => clients != seen[start]) else (frames.size - start)
-    delay = frames[start..start + ticks].find_where(frame => frame.are_in_touch(a, b))
+    in_touch = frames[start..start + ticks].map(frame => frame.are_in_touch(a, b))
+    delay = in_touch.find(true)
+    lapsed = in_touch[delay else ticks..].count(each => not each)
     cause: Arrival = match (first.bodies[a].arrival, first.bodies[b].arrival) {
       (:join, _) | (_, :join) => :join
       (:teleport, _) | (_, :teleport) => :teleport
       (:walk, :walk) => :walk
     }
 
-    found.push(Encounter { pair: (a, b), cause, start, ticks, delay })
+    found.push(Encounter { pair: (a, b), cause, start, ticks, delay, lapsed })
   }
 
   found

@@ -3,7 +3,7 @@ import ./encounters { Arrival, Encounter }
 import ./script { Script }
 import ./simulation { Connections, Results }
 
-// Lists at most `top` late introductions, and as many missed encounters.
+// Each of the three lists has at most `top` encounters.
 pub fn overview(plan: Script, results: Results, top: Size) -> Text {
   late = results.encounters
     .filter(each => each.outcome() is :late)
@@ -11,6 +11,9 @@ pub fn overview(plan: Script, results: Results, top: Size) -> Text {
   missed = results.encounters
     .filter(each => each.outcome() is :missed)
     .sorted_by(each => (-each.ticks, each.start, each.pair))
+  lost_touch = results.encounters
+    .filter(each => each.lapsed > 0)
+    .sorted_by(each => (-each.lapsed, each.start, each.pair))
   var text = "{plan.names.size.with_noun("player", "players")}, {ticks(plan.settings.ticks)}\n"
   if plan.settings.warmup > 0 {
     text += "Encounters that began before tick {plan.settings.warmup} are left out.\n"
@@ -30,6 +33,13 @@ pub fn overview(plan: Script, results: Results, top: Size) -> Text {
     top,
     plan.names,
     each => "in sight for {ticks(each.ticks)}",
+  )
+  text += listing(
+    "Lost touch",
+    lost_touch,
+    top,
+    plan.names,
+    each => "out of touch for {ticks(each.lapsed)}",
   )
 
   counts = results.connections

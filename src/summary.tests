@@ -6,12 +6,14 @@ fn report_of(encounters: [Encounter], connections: [Connections], top: Size) -> 
 
 type Delay = Int where 0 <= it <= 2
 
-test "each encounter is in one cell of the table, and in at most one list" (
-  cases: List<(Arrival, Delay?)>,
+test "each encounter is in one cell of the table, and once in each list that it belongs in" (
+  cases: List<(Arrival, Delay?, Bool)>,
 ) {
-  var found = List<Encounter>(), cells = [[0; 4]; 3]
-  for (cause, delay) in cases {
-    found.push(Encounter { pair: (0, 1), cause, start: 2, ticks: 3, delay })
+  var found = List<Encounter>(), cells = [[0; 4]; 3], lost_touch = [0; 3]
+  for (cause, delay, has_gap) in cases {
+    lapsed = if has_gap and delay is not none { 1 } else { 0 }
+    found.push(Encounter { pair: (0, 1), cause, start: 2, ticks: 4, delay, lapsed })
+    lost_touch[Int(cause)] += lapsed
     column = match delay {
       some(0) => 1
       some(_) => 2
@@ -28,21 +30,24 @@ test "each encounter is in one cell of the table, and in at most one list" (
     expect lines.count(line => line.starts_with("by {cause} {total} {on_time} {late} {missed} "))
       == 1
     listed = lines.filter(line => line.starts_with("tick 2: ann and bob, by {cause},"))
-    expect listed.count(line => line.ends_with("late")) == late and listed.size == late + missed
+    expect listed.count(line => line.ends_with("late")) == late
+    expect listed.count(line => line.ends_with("out of touch for 1 tick")) == lost_touch[at]
+    expect listed.size == late + missed + lost_touch[at]
   }
 
   expect lines.has("Late introductions: {cells.sum(counts => counts[2])}")
   expect lines.has("Missed encounters: {cells.sum(counts => counts[3])}")
+  expect lines.has("Lost touch: {lost_touch.sum()}")
 }
 
 // These results are made by hand, so a change to the clients' rules leaves this report as it is.
 test "the worst come first, and the means go by the ticks for which players were online" {
   found = [
-    Encounter { pair: (0, 1), cause: :walk, start: 2, ticks: 9, delay: 0 },
-    Encounter { pair: (1, 2), cause: :walk, start: 3, ticks: 9, delay: 1 },
+    Encounter { pair: (0, 1), cause: :walk, start: 2, ticks: 9, delay: 0, lapsed: 1 },
+    Encounter { pair: (1, 2), cause: :walk, start: 3, ticks: 9, delay: 1, lapsed: 1 },
     Encounter { pair: (0, 2), cause: :walk, start: 4, ticks: 1 },
     Encounter { pair: (0, 1), cause: :walk, start: 20, ticks: 9, delay: 4 },
-    Encounter { pair: (0, 2), cause: :join, start: 30, ticks: 9, delay: 1 },
+    Encounter { pair: (0, 2), cause: :join, start: 30, ticks: 9, delay: 1, lapsed: 6 },
     Encounter { pair: (1, 2), cause: :join, start: 40, ticks: 5 },
   ]
 
@@ -69,6 +74,11 @@ test "the worst come first, and the means go by the ticks for which players were
     Missed encounters: 2
       tick 40: bob and cy, by join, in sight for 5 ticks
       tick 4: ann and cy, by walk, in sight for 1 tick
+
+    Lost touch: 3
+      tick 30: ann and cy, by join, out of touch for 6 ticks
+      tick 2: ann and bob, by walk, out of touch for 1 tick
+      and 1 more
 
     Connections per player: mean 0.8, peak 2 (bob)
     Messages: 9 sent, 4 lost
