@@ -1,7 +1,8 @@
 # Notes
 
 ## Open questions
-- **May a carriage return stand between the words of one line?** Taken as no, since it always ends the line. So `0 join ann`, a carriage return and `0 0` is a mistake. That's the one exception to the owner's wish that a script that used to be read in full should still run the same.
+- **Does a player who disconnects and joins again at one tick count as having had messages waiting?** Taken as no, since the disconnect dropped its line. So if all that it writes at that tick fits, it all leaves as written.
+- **Do rules 5 and 6 speak of what a client writes, or of what leaves?** Taken as what it writes, since a budget of 0 lets nothing leave. An introduction or a search may then wait or be dropped, and an introduction goes with a message that's replaced, just as either may be lost.
 
 ## Rules that must always hold
 1. Every position other than mine is in exactly one of my sectors, even on a boundary.
@@ -13,6 +14,10 @@
 7. The report's table counts every encounter once: as on time, late or missed. Each of its ticks out of touch shows in exactly one figure: late, missed or lost touch.
 8. A connection between two online players counts once at each of its ends, whichever of them chose it.
 9. Scoring never changes what clients do: their contacts, messages and searches.
+10. No player sends more than its budget in a tick.
+11. Every message written counts exactly once: as sent, replaced, dropped or still waiting.
+12. A far peer gets its turn like a near one. Only a join's or a teleport's search ever overtakes a place in line.
+13. A budget that's never exceeded only adds its own lines to the report. With no budget, the report has none of them.
 
 ## Other rules
 - A player finds its first peer through a lobby, which knows only who is online, and names one of them at random.
@@ -30,14 +35,19 @@
 - A client with no contacts searches every quarter of the timeout.
 - The lobby answers at once, loses nothing, and knows of a disconnect at once. It names a player who has been online for longer than the asker, if there is one.
 - At each tick, players move, then that tick's events happen in the script's order, then clients act, and then encounters are scored. Events may be written in any order of time.
+- A carriage return always ends a script's line, so one between the words of a line doesn't count as a space. `0 join ann`, a carriage return and `0 0` is a mistake.
 - A setting applies to the whole run, wherever it's written. If it's repeated, the last one counts.
 - An event after the last tick, a join by a player who is online, and any other event for one who isn't, are mistakes.
 - A teleport ends a scripted walk. A crowd's member who teleports heads back toward its square, and one who is told to `walk` stops wandering.
 - A player who joins again remembers nobody, and its link keeps its loss.
 - A message's loss is decided when it's sent. One that arrives for an offline player is dropped, and isn't counted as lost.
+- A message that replaces another is as old as its own writing, so the timeout starts again for it, though its place keeps its age.
+- A routine search, and one that's passed on for another player, wait their turn. What's left of a join's or a teleport's search stays at the front, until a later one overtakes it.
+- A `budget` setting with a bad value is a mistake even if `--budget` takes its place.
 - The world ends a billion units from the origin along each axis, and players slide along that edge.
 - An encounter ends when the run does, or when a player disconnects, and is missed if the two haven't been in touch by then. A player who joins again starts new encounters, even at the same tick.
 - A contact who has disconnected counts as a connection of the player who chose it, until it's dropped.
 - The warmup doesn't affect the counts of connections, messages and searches.
 - Of two encounters with the same figure, a list puts the earlier first, and then the one whose players first joined sooner.
-- Late introductions, missed encounters and lost touch don't change the exit code.
+- If nobody sent anything after the warmup, the peak of 0 names the first player to join, even one who had left by then.
+- Late introductions, missed encounters, lost touch and players over budget don't change the exit code.
