@@ -62,6 +62,7 @@ Each line is a setting or an event, and `#` starts a comment. A line ends with a
 | `timeout 20` | How old a peer's newest position may be before the peer is forgotten. Keep it at several times the latency |
 | `recheck 50` | The ticks between a client's routine searches. 0 turns them off |
 | `seed 1` | Decides the losses, the delays, the lobby's picks and the crowds' paths |
+| `budget N` | The most messages that each player may send in one tick. By default there's no limit |
 
 | Event | Meaning |
 |-|-|
@@ -72,10 +73,20 @@ Each line is a setting or an event, and `#` starts a comment. A line ends with a
 | `TICK disconnect NAME` | The player vanishes without telling its peers. It may join again |
 | `TICK loss PERCENT` | From now on, the network loses this share of messages |
 | `TICK loss NAME PERCENT` | That player's link loses this share as well, in both directions |
+| `TICK budget NAME N` | From now on that player has its own budget, in place of everyone's, even after it joins again |
 
-In `walk`, `teleport`, `disconnect` and `loss`, `fan*` names everyone online whose name starts with `fan`.
+In `walk`, `teleport`, `disconnect`, `loss` and `budget`, `fan*` names everyone online whose name starts with `fan`.
 
 On one core, 10,000 scattered players take about 45 seconds for 200 ticks. Where everyone sees everyone, the time grows with the cube of their number, and 300 take about 35 seconds for 100 ticks. In a line from north to south it grows with the square, and 40,000 take about a second for each tick.
+
+## Upload budgets
+A *budget* is the most messages, of any kind, that a player may send in one tick. Clients choose contacts and write messages in the same way with or without one. If a player had nothing left waiting, and all that it writes at a tick fits, it all leaves. Otherwise:
+1. Waiting messages that were written more than `timeout` ticks ago are dropped, and so are waiting greetings to peers who are no longer its contacts.
+2. Each new message joins the end of the player's *line*. But a greeting that finds a greeting to the same peer there replaces it and takes its place, even if both are from this tick, and so does a reply that finds a reply. Searches are never replaced.
+3. The messages of a search that the player's join or teleport started at this tick move to the front, in their order.
+4. Messages leave from the front, as many as the budget allows.
+
+A message leaves just as it was written. Only then does it count as sent, and get its loss and delay, so a lost one still uses budget. A disconnect drops the player's whole line. A search is counted when it starts. These rules are in src/uplink.stet.
 
 ## What's proved
 **For one client,** whatever messages it gets and in whatever order. "In sight" and "nearest" go by the client's estimate of where each peer is.

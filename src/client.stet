@@ -318,7 +318,9 @@ pub fn Client.teleport(edit self) {
   @last_search = none
 }
 
-pub spec fn Client.is_fresh(self) -> Bool { @last_search is none }
+// Whether it has yet to search from where it joined or teleported.
+pub fn Client.is_fresh(self) -> Bool { @last_search is none }
+
 pub spec fn Client.has_searched_at(self, now: Tick) -> Bool { @last_search == now }
 
 // Whether the two differ in nothing but when they last searched.

@@ -3,6 +3,7 @@ import ./client { Rules }
 import ./geometry { Coordinate, Distance, Point, Tick, Velocity, world_edge }
 import ./network { Latency, Percent }
 import ./roster { PlayerId }
+import ./uplink { Budget }
 import ./wandering { Roaming }
 
 const max_crowd = 1_000_000_000  // Memory runs out long before this.
@@ -15,6 +16,7 @@ pub type Action =
   | disconnect(PlayerId)
   | link_loss(PlayerId, Percent)
   | loss(Percent)
+  | budget(PlayerId, Budget)
 
 pub data Event { tick: Tick, action: Action }
 
@@ -24,6 +26,7 @@ pub data Settings {
   ticks: Tick = 100,
   warmup: Tick = 0,  // Encounters that start before this tick are left out of the results.
   seed: Int = 1,
+  budget: Budget? = none,  // For each player who hasn't been given its own.
 }
 
 // The events are in order of time. A player only joins while offline, and only moves or disconnects
@@ -50,6 +53,7 @@ fn Line.point(self, x: Str, y: Str) -> Point { Point { x: @coordinate(x), y: @co
 fn Line.distance(self, word: Str) -> Distance { @int(word, 0, world_edge) }
 fn Line.ticks(self, word: Str, least: Tick = 0) -> Tick { @int(word, least, geometry.max_tick) }
 fn Line.percent(self, word: Str) -> Percent { @int(word, 0, 100) }
+fn Line.budget(self, word: Str) -> Budget { @int(word, 0, uplink.max_budget) }
 
 fn Settings.read(edit self, line: Line) {
   match line.words {
@@ -60,6 +64,7 @@ fn Settings.read(edit self, line: Line) {
     ["ticks", ticks] => @ticks = line.ticks(ticks, least: 1)
     ["warmup", ticks] => @warmup = line.ticks(ticks)
     ["seed", seed] => @seed = line.int(seed, Int.min_value(), Int.max_value())
+    ["budget", messages] => @budget = line.budget(messages)
     ["latency", low, high] => {
       least = line.ticks(low, least: 1)
       @latency = Latency { least, most: line.ticks(high, least) }
@@ -125,6 +130,8 @@ fn Timeline.actions(edit self, line: Line) -> List<Action> {
     ["loss", name, percent] =>
       @find_online(line, name).map(player => Action.link_loss(player, line.percent(percent)))
     ["loss", percent] => [:loss(line.percent(percent))]
+    ["budget", name, messages] =>
+      @find_online(line, name).map(player => Action.budget(player, line.budget(messages)))
     else => fail line.mistake("expected {usage(line.words.get(1) else "")}")
   }
 }
@@ -136,7 +143,8 @@ table usage(verb: Str) -> Str {
   "teleport"   => "TICK teleport NAME X Y"
   "disconnect" => "TICK disconnect NAME"
   "loss"       => "TICK loss [NAME] PERCENT"
-  else         => "join, crowd, walk, teleport, disconnect or loss after the tick"
+  "budget"     => "TICK budget NAME N"
+  else         => "join, crowd, walk, teleport, disconnect, loss or budget after the tick"
 }
 
 pub fn parse(text: Str) -> Script {

@@ -98,3 +98,15 @@ test "every line is read and numbered, however the lines end" (lines: List<(Bool
   expect parse(text).names == names
   expect mistake_in("{text}0 disconnect cy") == "{lines.size + 1}: cy isn't online at that tick"
 }
+
+test "a budget is given to everyone by a setting, and to players who are online by an event" {
+  script = parse("budget 7\n0 crowd fan 2 0 0 9 1\n3 budget fan* 0\nbudget 1000000000")
+  expect script.settings.budget == 1_000_000_000
+  expect script.events[2..].map(event => event.action) == [:budget(0, 0), :budget(1, 0)]
+  expect mistake_in("0 budget ann 1\n0 join ann 0 0") == "1: ann isn't online at that tick"
+  expect mistake_in("0 budget 1") == "1: expected TICK budget NAME N"
+
+  bad = each("-1", "1000000001", "1.5", "none")
+  expect mistake_in("0 join ann 0 0\n{each("budget", "5 budget ann")} {bad}")
+    == "2: expected a whole number from 0 to 1000000000, but got '{bad}'"
+}

@@ -8,6 +8,7 @@ import ./messages { Message }
 import ./network { Network }
 import ./roster { PlayerId }
 import ./script { Action, Script }
+import ./uplink { Uplink }
 import ./wandering { Roaming }
 
 // One player's connections, over all the ticks for which it was online.
@@ -31,6 +32,7 @@ type Player { client: Client, motion: Motion, arrival: Arrival, roaming: Roaming
 type World {
   rules: Rules,
   online: Map<PlayerId, Player> = Map(),
+  uplinks: List<Uplink>,
   network: Network,
   lobby: Lobby,
   // Crowds have their own, so that losses and rules don't change their paths.
@@ -43,6 +45,10 @@ type World {
 fn World.new(plan: Script, seed: Int) -> World {
   World {
     rules: plan.settings.rules,
+    uplinks: List.filled(
+      plan.names.size,
+      Uplink(plan.settings.budget, plan.settings.rules.timeout),
+    ),
     network: Network(plan.names.size, plan.settings.latency, random.stream(seed, 0)),
     lobby: Lobby(random.stream(seed, 1)),
     crowd_rng: random.stream(seed, 2),
@@ -103,9 +109,11 @@ fn World.apply(edit self, action: Action) {
     :disconnect(id) => {
       @online.swap_remove(id)
       @lobby.remove(id)
+      @uplinks[id].disconnect()
     }
     :link_loss(id, percent) => @network.set_link_loss(id, percent)
     :loss(percent) => @network.loss = percent
+    :budget(id, budget) => @uplinks[id].budget = budget
   }
 }
 
@@ -115,24 +123,38 @@ fn Player.act(
   id: PlayerId,
   now: Tick,
   inbox: [Message],
+  edit uplink: Uplink,
   edit network: Network,
   edit lobby: Lobby,
 ) -> Bool {
   claim if (old self).client.is_fresh() { result and @client.has_searched_at(now) }
-  claim after Client.search(_, _) returned sent { Network.send(envelopes: sent) called }
+  claim after Client.search(_, _) returned sent {
+    Uplink.write(envelopes: sent) called or Uplink.write_urgent(envelopes: sent) called
+  }
 
-  // The client greets, it answers every message, and all that it says is handed to the network.
+  // The client greets, it answers every message, and all that it says is handed to its uplink.
   claim Client.greet called
   claim every received in inbox { Client.answer(message: received) called }
-  claim after Client.greet(_) returned sent { Network.send(envelopes: sent) called }
-  claim after Client.answer(_, _) returned sent { Network.send(envelopes: sent) called }
+  claim after Client.greet(_) returned sent { Uplink.write(envelopes: sent) called }
+  claim after Client.answer(_, _) returned sent { Uplink.write(envelopes: sent) called }
+
+  // The uplink then has its turn, and all that leaves it is handed to the network.
+  claim after Uplink.write(_, _) returned _ { Uplink.flush called }
+  claim after Uplink.write_urgent(_, _) returned _ { Uplink.flush called }
+  claim after Uplink.flush(_, _, _) returned sent { Network.send(envelopes: sent) called }
 
   @client.update(now, @motion, inbox)
-  network.send(now, id, @client.greet())
-  for message in inbox { network.send(now, id, @client.answer(message)) }
-  if not @client.is_search_due() { return false }
-  network.send(now, id, @client.search(lobby.entry_for(id)))
-  true
+  uplink.write(@client.greet())
+  for message in inbox { uplink.write(@client.answer(message)) }
+  is_searching = @client.is_search_due()
+  if is_searching {
+    is_urgent = @client.is_fresh()
+    search = @client.search(lobby.entry_for(id))
+    if is_urgent { uplink.write_urgent(search) } else { uplink.write(search) }
+  }
+
+  network.send(now, id, uplink.flush(now, @client.contacts))
+  is_searching
 }
 
 fn World.run_clients(edit self, now: Tick) {
@@ -145,7 +167,9 @@ fn World.run_clients(edit self, now: Tick) {
 
   inboxes = @network.deliver(now)
   for id, edit player in @online {
-    if player.act(id, now, inboxes[id], edit @network, edit @lobby) { @searches += 1 }
+    if player.act(id, now, inboxes[id], edit @uplinks[id], edit @network, edit @lobby) {
+      @searches += 1
+    }
   }
 }
 

@@ -399,3 +399,42 @@ test "a teleport next to one's lookout is missed if no message gets through" {
     "latency 1 1\nticks 60\n0 join ann 0 0\n0 join bob 1000 0\n30 loss 100\n40 teleport bob 5 0"
   expect played(text, 1).encounters.map(each => (each.outcome(), each.ticks)) == [(:missed, 20)]
 }
+
+test "a budget of 0 sends nothing, though searches still start" (seed: Int) {
+  results = played("budget 0\nticks 10\n0 join ann 0 0\n0 join bob 5 0", seed)
+  expect results.messages_sent == 0 and results.searches == 4
+  expect results.outcomes(0, 1) == [:missed]
+}
+
+test "a player's own budget overrides everyone's, even after it joins again" (seed: Int) {
+  text = "0 join ann 0 0\n0 join bob 5 0\n0 budget * 9\n20 disconnect bob\n50 join bob 5 0\n"
+  expect played("{text}budget 0", seed).outcomes(0, 1) == [:late, :late]
+  expect played("{text}budget 9\n10 budget bob 0", seed).outcomes(0, 1) == [:late, :missed]
+}
+
+test "a lost message uses budget" (seed: Int) {
+  results = played("budget 1\nticks 15\n0 crowd fan 5 0 0 20 0\n10 loss 100", seed)
+  expect results.messages_lost == 5 * 5
+}
+
+// Ann has a line of greetings to her old neighbors when she jumps to Eve, who is her lookout.
+test "a teleport's search doesn't wait behind the line" (seed: Int) {
+  text = """
+    latency 1 1
+    recheck 0
+    ticks 70
+    0 crowd fan 8 0 0 20 0
+    0 join eve 2000 0
+    0 join ann 100 0
+    50 budget ann 1
+    60 teleport ann 2000 50
+    """
+  expect played(text, seed).encounters.filter(each => each.pair == (8, 9)).map(each => each.delay)
+    == [1]
+}
+
+test "a far lookout of a player who is over budget keeps hearing from it" (seed: Int) {
+  text = "0 crowd fan 5 0 0 20 0\n0 join ann 100 0\n0 join far 9000 0\n30 budget ann 1\nrecheck 0"
+  world = play(script.parse(text), seed)
+  expect world.online[6].client.view.any(seen => seen.report.player == 5 and seen.is_confirmed)
+}
