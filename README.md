@@ -55,7 +55,7 @@ Each line is a setting or an event, and `#` starts a comment. A line ends with a
 | Setting, with its default | Meaning |
 |-|-|
 | `ticks 100` | The length of the run, which starts at tick 0 |
-| `warmup 0` | Encounters that begin before this tick are left out of the report |
+| `warmup 0` | Encounters that begin before this tick are left out of the report, and earlier ticks are left out of a budget's figures, apart from `Unsent` |
 | `sight 100` | How far a player sees |
 | `lookahead 15` | How many ticks before they meet two players are introduced |
 | `latency 1 2` | The least and the most ticks that a message takes |
@@ -87,6 +87,16 @@ A *budget* is the most messages, of any kind, that a player may send in one tick
 4. Messages leave from the front, as many as the budget allows.
 
 A message leaves just as it was written. Only then does it count as sent, and get its loss and delay, so a lost one still uses budget. A disconnect drops the player's whole line. A search is counted when it starts. These rules are in src/uplink.stet.
+
+If any budget is given, these lines follow `Searches:`:
+
+    Unsent: 120 replaced, 3 dropped, 16 still waiting
+    Sent per player and tick: mean 3.2, peak 9 (ann)
+
+    Over budget: 1
+      mid: longest wait 5 ticks, behind for 57 ticks
+
+`Unsent` covers the whole run, and the other figures leave out ticks before the warmup. The mean and the peak go over each player's ticks online. A player is *behind* at a tick if it ends that tick with messages waiting. Its *wait* is then the number of ticks, that one included, since the oldest place in its line was first taken, even if that was before the warmup. Replacing a message doesn't renew its place. The list has every player who was behind, with the longest wait first, and then whoever first joined sooner.
 
 ## What's proved
 **For one client,** whatever messages it gets and in whatever order. "In sight" and "nearest" go by the client's estimate of where each peer is.

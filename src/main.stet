@@ -13,7 +13,7 @@ import ./summary
 data Options {
   file: cli.File?,  // the script to play, or else standard input
   seed: Int?,       // use this seed in place of the script's
-  top: Size = 10,   // how many of the worst encounters to show in each list
+  top: Size = 10,   // how many of the worst to show in each list
   players: Bool,    // list each player's connections
 }
 

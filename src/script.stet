@@ -37,6 +37,10 @@ pub type Script {
   pub readonly events: List<Event>,
 }
 
+pub fn Script.has_budget(self) -> Bool {
+  @settings.budget is not none or @events.any(event => event.action is :budget(_, _))
+}
+
 pub data Mistake { line: Int, message: Text }
 
 type Line { number: Int, words: List<Str> }

@@ -19,12 +19,25 @@ pub data Connections {
   at_end: List<PlayerId>? = none,  // The contacts that it chose, or none if it ended offline.
 }
 
+// What one player sent, over the ticks after the warmup for which it was online.
+pub data Load {
+  ticks: Int = 0,
+  total: Int = 0,
+  peak: Int = 0,
+  ticks_behind: Int = 0,  // Those that it ended with messages waiting.
+  longest_wait: Int = 0,
+}
+
+// The counts of unsent messages cover the whole run.
+pub data Uploads { replaced: Int, dropped: Int, waiting: Int, loads: List<Load> }
+
 pub data Results {
   encounters: List<Encounter>,
   connections: List<Connections>,
   messages_sent: Int,
   messages_lost: Int,
   searches: Int,
+  uploads: Uploads? = none,  // This is none if no budget was given.
 }
 
 type Player { client: Client, motion: Motion, arrival: Arrival, roaming: Roaming? }
@@ -39,6 +52,7 @@ type World {
   crowd_rng: random.Rng,
   referee: Referee,
   connections: List<Connections>,
+  loads: List<Load>,
   searches: Int = 0,
 }
 
@@ -54,6 +68,7 @@ fn World.new(plan: Script, seed: Int) -> World {
     crowd_rng: random.stream(seed, 2),
     referee: Referee(plan.settings.rules.sight),
     connections: List.filled(plan.names.size, Connections {}),
+    loads: List.filled(plan.names.size, Load {}),
   }
 }
 
@@ -314,6 +329,32 @@ fn World.keep_score(edit self, now: Tick) {
   }
 }
 
+fn World.measure_loads(edit self, now: Tick) {
+  // This is scoring too, so it changes nothing that the clients or the network go by.
+  claim identical(self, World { ..old self, loads: @loads })
+
+  for id, _ in @online {
+    uplink = @uplinks[id]
+    edit load = @loads[id]
+    load.ticks += 1
+    load.total += uplink.last_sent
+    load.peak = max(load.peak, uplink.last_sent)
+    if uplink.wait(now) is some(wait) {
+      load.ticks_behind += 1
+      load.longest_wait = max(load.longest_wait, wait)
+    }
+  }
+}
+
+fn World.uploads(self) -> Uploads {
+  Uploads {
+    replaced: @uplinks.sum(uplink => uplink.replaced),
+    dropped: @uplinks.sum(uplink => uplink.dropped),
+    waiting: @uplinks.sum(uplink => uplink.waiting()),
+    loads: @loads,
+  }
+}
+
 fn play(plan: Script, seed: Int) -> World {
   var world = World(plan, seed), next_event = 0
   for now in 0..plan.settings.ticks {
@@ -325,6 +366,7 @@ fn play(plan: Script, seed: Int) -> World {
 
     world.run_clients(now)
     world.keep_score(now)
+    if now >= plan.settings.warmup { world.measure_loads(now) }
   }
 
   world
@@ -342,5 +384,6 @@ pub fn run(plan: Script, seed: Int) -> Results {
     messages_sent: world.network.sent,
     messages_lost: world.network.lost,
     searches: world.searches,
+    uploads: if plan.has_budget() { world.uploads() } else { none },
   }
 }

@@ -438,3 +438,60 @@ test "a far lookout of a player who is over budget keeps hearing from it" (seed:
   world = play(script.parse(text), seed)
   expect world.online[6].client.view.any(seen => seen.report.player == 5 and seen.is_confirmed)
 }
+
+// Bob's greeting waits from tick 5, and he leaves at tick 9.
+test "the warmup leaves ticks out of the loads, but not out of a wait or of what's unsent" {
+  text = "latency 1 1\nticks 12\nwarmup 7\n0 join ann 0 0\n0 join bob 5 0\n5 budget bob 0\n9 disconnect bob"
+  expect played(text, 1).uploads == Uploads {
+    replaced: 3,
+    dropped: 1,
+    waiting: 0,
+    loads: [
+      Load { ticks: 5, total: 5, peak: 1 },
+      Load { ticks: 2, ticks_behind: 2, longest_wait: 4 },
+    ],
+  }
+}
+
+fn script_of(acts: [[Act; 3]]) -> Text {
+  var stage = Stage { script: "timeout 5\nrecheck 4\nticks {acts.size}\n" }
+  for now, each in acts {
+    for act in each { stage.perform(now, act) }
+  }
+
+  stage.script
+}
+
+fn Results.loads(self) -> List<Load> { @uploads?.loads else panic("a budget was given") }
+
+test "a budget that's just enough only adds its own figures, and any less holds a message back" (
+  acts: [[Act; 3]; 20],
+  seed: Int,
+) {
+  text = script_of(acts)
+  most = played("{text}budget 1000000000", seed).loads().map(load => load.peak).max() else 0
+  results = played("{text}budget {most}", seed)
+  expect Results { ..results, uploads: none } == played(text, seed)
+  expect results.uploads is some(Uploads { replaced: 0, dropped: 0, waiting: 0, .. })
+  expect results.loads().all(load => load.ticks_behind == 0)
+  if most > 0 {
+    short = played("{text}budget {most - 1}", seed)
+    expect short.uploads is some(uploads)
+      and (uploads.replaced > 0 or uploads.loads.any(load => load.ticks_behind > 0))
+  }
+}
+
+test "the loads add up to what the network carried, and the warmup changes only the figures" (
+  acts: [[Act; 3]; 20],
+  budget: Who,
+  seed: Int,
+) {
+  text = "{script_of(acts)}budget {budget}\n"
+  whole = played(text, seed)
+  expect whole.loads().sum(load => load.total) == whole.messages_sent
+  expect whole.loads().map(load => load.ticks) == whole.connections.map(each => each.ticks)
+  expect whole.loads().all(load => load.peak <= budget)
+
+  uploads = whole.uploads.map(its => Uploads { ..its, loads: its.loads.map(_ => Load {}) })
+  expect played("{text}warmup 20", seed) == Results { ..whole, encounters: [], uploads }
+}

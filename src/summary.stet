@@ -1,9 +1,9 @@
 // Words a run's results for the reader.
 import ./encounters { Arrival, Encounter }
 import ./script { Script }
-import ./simulation { Connections, Results }
+import ./simulation { Connections, Results, Uploads }
 
-// Each of the three lists has at most `top` encounters.
+// Each list has at most `top` entries.
 pub fn overview(plan: Script, results: Results, top: Size) -> Text {
   late = results.encounters
     .filter(each => each.outcome() is :late)
@@ -20,37 +20,47 @@ pub fn overview(plan: Script, results: Results, top: Size) -> Text {
   }
 
   text += "\n{encounter_table(results.encounters)}"
-  text += listing(
-    "Late introductions",
-    late,
-    top,
-    plan.names,
-    each => "{ticks(delay_of(each))} late",
-  )
-  text += listing(
-    "Missed encounters",
-    missed,
-    top,
-    plan.names,
-    each => "in sight for {ticks(each.ticks)}",
-  )
-  text += listing(
-    "Lost touch",
-    lost_touch,
-    top,
-    plan.names,
-    each => "out of touch for {ticks(each.lapsed)}",
-  )
+  text += listing("Late introductions", late, top, each => {
+    "{heading(each, plan.names)}, {ticks(delay_of(each))} late"
+  })
 
-  counts = results.connections
-  mean = average(counts.sum(each => each.total), counts.sum(each => each.ticks))
-  text += "\nConnections per player: mean {mean}"
-  if counts.find_max_by(each => each.peak) is some(busiest) {
-    text += ", peak {counts[busiest].peak} ({plan.names[busiest]})"
-  }
+  text += listing("Missed encounters", missed, top, each => {
+    "{heading(each, plan.names)}, in sight for {ticks(each.ticks)}"
+  })
 
-  text += "\nMessages: {results.messages_sent} sent, {results.messages_lost} lost\n"
-  text + "Searches: {results.searches}\n"
+  text += listing("Lost touch", lost_touch, top, each => {
+    "{heading(each, plan.names)}, out of touch for {ticks(each.lapsed)}"
+  })
+
+  counts = results.connections.map(each => (each.ticks, each.total, each.peak))
+  text += "\nConnections per player: {mean_and_peak(counts, plan.names)}\n"
+  text += "Messages: {results.messages_sent} sent, {results.messages_lost} lost\n"
+  text += "Searches: {results.searches}\n"
+  if results.uploads is some(uploads) { text += budget_lines(uploads, top, plan.names) }
+  text
+}
+
+fn budget_lines(uploads: Uploads, top: Size, names: [Text]) -> Text {
+  Uploads { replaced, dropped, waiting, loads } = uploads
+  var text = "Unsent: {replaced} replaced, {dropped} dropped, {waiting} still waiting\n"
+  counts = loads.map(each => (each.ticks, each.total, each.peak))
+  text += "Sent per player and tick: {mean_and_peak(counts, names)}\n"
+
+  behind = List
+    .filled_by(loads.size, id => id)
+    .filter(id => loads[id].ticks_behind > 0)
+    .sorted_by(id => (-loads[id].longest_wait, id))
+  text + listing("Over budget", behind, top, id => {
+    load = loads[id]
+    "{names[id]}: longest wait {ticks(load.longest_wait)}, behind for {ticks(load.ticks_behind)}"
+  })
+}
+
+// `counts` has each player's ticks, its total over them and its peak.
+fn mean_and_peak(counts: [(Int, Int, Int)], names: [Text]) -> Text {
+  mean = average(counts.sum(((_, total, _)) => total), counts.sum(((online, _, _)) => online))
+  busiest = counts.find_max_by(((_, _, peak)) => peak) else return "mean {mean}"
+  "mean {mean}, peak {counts[busiest].2} ({names[busiest]})"
 }
 
 pub fn by_player(plan: Script, connections: [Connections]) -> Text {
@@ -86,21 +96,16 @@ fn row(label: Str, cells: [Text]) -> Text {
   "{label.pad_end(11)}{cells.map(cell => " {cell.pad_start(9)}").join("")}\n"
 }
 
-fn listing(
-  title: Str,
-  worst_first: [Encounter],
-  top: Size,
-  names: [Text],
-  detail: fn(Encounter) -> Text,
-) -> Text {
+fn listing<T>(title: Str, worst_first: [T], top: Size, describe: fn(T) -> Text) -> Text {
   var text = "\n{title}: {worst_first.size}\n"
-  for each in worst_first.first_items(top) {
-    (first, second) = each.pair
-    text += "  tick {each.start}: {names[first]} and {names[second]}, by {each.cause.name}, {detail(each)}\n"
-  }
-
+  for each in worst_first.first_items(top) { text += "  {describe(each)}\n" }
   if 0 < top < worst_first.size { text += "  and {worst_first.size - top} more\n" }
   text
+}
+
+fn heading(encounter: Encounter, names: [Text]) -> Text {
+  (first, second) = encounter.pair
+  "tick {encounter.start}: {names[first]} and {names[second]}, by {encounter.cause.name}"
 }
 
 fn delay_of(late: Encounter) -> Int { late.delay else panic("a late encounter has a delay") }

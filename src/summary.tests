@@ -1,3 +1,5 @@
+import ./simulation { Load }
+
 fn report_of(encounters: [Encounter], connections: [Connections], top: Size) -> Text {
   plan = script.parse("warmup 2\n0 join ann 0 0\n0 join bob 0 0\n0 join cy 0 0")
   results = Results { encounters, connections, messages_sent: 9, messages_lost: 4, searches: 3 }
@@ -89,4 +91,36 @@ test "the worst come first, and the means go by the ticks for which players were
     cy: mean 0.3, peak 1, ends alone
 
     """
+}
+
+fn budget_lines_of(loads: [Load], top: Size) -> Text {
+  budget_lines(Uploads { replaced: 7, dropped: 8, waiting: 9, loads }, top, [
+    "ann", "bob", "cy", "dee",
+  ])
+}
+
+test "players over budget are listed by their longest wait, and then by who joined first" {
+  loads = [
+    Load { ticks: 10, total: 9, peak: 2, ticks_behind: 1, longest_wait: 1 },
+    Load { ticks: 10, total: 30, peak: 5 },
+    Load { ticks: 5, total: 20, peak: 5, ticks_behind: 2, longest_wait: 6 },
+    Load { ticks: 5, total: 5, peak: 1, ticks_behind: 4, longest_wait: 1 },
+  ]
+
+  expect budget_lines_of(loads, 2) == """
+    Unsent: 7 replaced, 8 dropped, 9 still waiting
+    Sent per player and tick: mean 2.1, peak 5 (bob)
+
+    Over budget: 3
+      cy: longest wait 6 ticks, behind for 2 ticks
+      ann: longest wait 1 tick, behind for 1 tick
+      and 1 more
+
+    """
+  expect budget_lines_of(loads, 0).ends_with("\nOver budget: 3\n")
+}
+
+test "with no ticks to count there's no mean, and with no players no peak" {
+  expect budget_lines_of([Load {}], 1).ends_with("tick: mean -, peak 0 (ann)\n\nOver budget: 0\n")
+  expect budget_lines_of([], 1).ends_with("tick: mean -\n\nOver budget: 0\n")
 }
