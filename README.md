@@ -62,7 +62,7 @@ Each line is a setting or an event, and `#` starts a comment. A line ends with a
 | `timeout 20` | How old a peer's newest position may be before the peer is forgotten. Keep it at several times the latency |
 | `recheck 50` | The ticks between a client's routine searches. 0 turns them off |
 | `seed 1` | Decides the losses, the delays, the lobby's picks and the crowds' paths |
-| `budget N` | The most messages that each player may send in one tick. By default there's no limit |
+| `budget N` | The most messages that each player may send in one tick. By default there's no limit. The option `--budget N` takes this setting's place |
 
 | Event | Meaning |
 |-|-|
@@ -97,6 +97,13 @@ If any budget is given, these lines follow `Searches:`:
       mid: longest wait 5 ticks, behind for 57 ticks
 
 `Unsent` covers the whole run, and the other figures leave out ticks before the warmup. The mean and the peak go over each player's ticks online. A player is *behind* at a tick if it ends that tick with messages waiting. Its *wait* is then the number of ticks, that one included, since the oldest place in its line was first taken, even if that was before the warmup. Replacing a message doesn't renew its place. The list has every player who was behind, with the longest wait first, and then whoever first joined sooner.
+
+To find how little upload a script can live on, try several budgets on it:
+
+    for budget in 3 6 12 24; do
+      echo "budget $budget"
+      tmp/main examples/festival.txt --budget $budget --top 0 | grep -E '^(by walk|Lost|Sent|Over)'
+    done
 
 ## What's proved
 **For one client,** whatever messages it gets and in whatever order. "In sight" and "nearest" go by the client's estimate of where each peer is.

@@ -8,11 +8,13 @@ import system
 import ./script
 import ./simulation
 import ./summary
+import ./uplink { Budget }
 
 // Simulates players who find each other through their neighbors, and reports how well they do.
 data Options {
   file: cli.File?,  // the script to play, or else standard input
   seed: Int?,       // use this seed in place of the script's
+  budget: Budget?,  // use this upload budget in place of the script's setting
   top: Size = 10,   // how many of the worst to show in each list
   players: Bool,    // list each player's connections
 }
@@ -26,10 +28,11 @@ fn main() -> u8 {
   }
 
   text = input.utf8() else return io.report(1, "lookout: the script isn't UTF-8")
-  plan = script.parse(text) catch e {
+  var plan = script.parse(text) catch e {
     return io.report(1, "lookout: line {e.line}: {system.unquoted_line(e.message)}")
   }
 
+  if options.budget is some(budget) { plan.set_budget(budget) }
   results = simulation.run(plan, options.seed else plan.settings.seed)
   io.with_stdout(add => {
     add(summary.overview(plan, results, options.top))

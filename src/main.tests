@@ -284,3 +284,28 @@ test "a mistake's line number counts each kind of line end once" with scenarios 
       == CommandResult { exit_code: 1, stderr: "lookout: line 5: cy isn't online at that tick\n" }
   })
 }
+
+test "--budget takes the setting's place, and a player's own budget overrides it" with scenarios {
+  input = "0 crowd fan 5 0 0 20 1\n30 budget fan1 4\n"
+  with_tool(() => {
+    expected = run_command("", input: "{input}budget 2")
+    expect expected.stdout.contains("peak 4 (fan1)\n\nOver budget: 5\n")
+    expect run_command("--budget 2", input: input) == expected
+    expect run_command("--budget 2", input: "{input}budget 0") == expected
+  })
+}
+
+test "a bad budget is a wrong option, or a mistake in the script" with scenarios {
+  with_tool(() => {
+    for bad in ["-1", "1000000001", "1.5", "many"] {
+      refused = run_command("--budget {bad}", input: "0 join ann 0 0\n")
+      expect refused.exit_code == 2 and refused.stdout == "" and refused.stderr.contains("budget")
+    }
+
+    expect run_command("--budget 1", input: "budget -1").exit_code == 1
+    expect run_command("", input: "budget 4\n0 join ann 0 0\n5 budget ann -1\n") == CommandResult {
+      exit_code: 1,
+      stderr: "lookout: line 3: expected a whole number from 0 to 1000000000, but got '-1'\n",
+    }
+  })
+}

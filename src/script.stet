@@ -37,6 +37,9 @@ pub type Script {
   pub readonly events: List<Event>,
 }
 
+// Takes the place of the `budget` setting. Players' own budgets still override it.
+pub fn Script.set_budget(edit self, budget: Budget) { @settings.budget = budget }
+
 pub fn Script.has_budget(self) -> Bool {
   @settings.budget is not none or @events.any(event => event.action is :budget(_, _))
 }
