@@ -23,6 +23,17 @@ awk '
   END { exit !(walks && teleport && connections && chosen < 10 * players && !hoards) }
 ' out
 
+# 150 players in one square each have 149 contacts to greet. On a budget of 20, all of them use all
+# of it, and are behind at every tick.
+"$PROGRAM" --budget 20 --top 150 > out <<END
+ticks 100
+warmup 50
+0 crowd fan 150 0 0 30 1
+END
+grep -v '^  ' out
+grep -q '^Sent per player and tick: mean 20.0, peak 20 (fan1)$' out
+test "$(grep -c 'behind for 50 ticks$' out)" = 150
+
 most=1000000000
 "$PROGRAM" > out <<END
 sight $most
