@@ -27,6 +27,8 @@ pub fn Network.set_link_loss(edit self, player: PlayerId, loss: Percent) {
 }
 
 pub fn Network.send(edit self, now: Tick, from: PlayerId, take envelopes: List<Envelope>) {
+  claim @sent == old @sent + envelopes.size
+
   for envelope in take envelopes {
     @sent += 1
     if @drops(@link_loss[from]) or @drops(@loss) or @drops(@link_loss[envelope.to]) {

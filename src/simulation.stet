@@ -105,6 +105,16 @@ fn World.apply(edit self, action: Action) {
       or (@online.get(id) is some(after) and after.client.knows_same_as(before.client))
   }
 
+  // A player's budget is changed by its own budget event, and by nothing else.
+  claim @uplinks.size == old @uplinks.size
+  claim every id, before in old @uplinks {
+    @uplinks[id].budget
+      == if action is :budget(who, its) and who == id { its } else { before.budget }
+  }
+
+  // No event makes a message vanish from the counts.
+  claim every id, before in old @uplinks { @uplinks[id].unsent() == before.unsent() }
+
   match action {
     :join(id, position) => @join(id, position, none)
     :join_crowd(id, roaming) => {
@@ -158,6 +168,11 @@ fn Player.act(
   claim after Uplink.write_urgent(_, _) returned _ { Uplink.flush called }
   claim after Uplink.flush(_, _, _) returned sent { Network.send(envelopes: sent) called }
 
+  // The network carries no more than the budget.
+  claim uplink.budget == old uplink.budget and uplink.is_flushed()
+  claim network.sent == old network.sent + uplink.last_sent
+  claim if uplink.budget is some(most) { uplink.last_sent <= most }
+
   @client.update(now, @motion, inbox)
   uplink.write(@client.greet())
   for message in inbox { uplink.write(@client.answer(message)) }
@@ -178,6 +193,11 @@ fn World.run_clients(edit self, now: Tick) {
     if (old self).owes_search(id) {
       @online.get(id) is some(player) and player.client.has_searched_at(now)
     }
+  }
+
+  // No player sends more than its budget.
+  claim every id, before in old @uplinks {
+    if @online.has(id) and before.budget is some(most) { @uplinks[id].last_sent <= most }
   }
 
   inboxes = @network.deliver(now)

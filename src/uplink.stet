@@ -44,13 +44,50 @@ pub fn Uplink.wait(self, now: Tick) -> Int? {
   now - oldest.taken + 1
 }
 
-pub fn Uplink.write(edit self, take envelopes: List<Envelope>) { @ordinary.append(envelopes) }
+// The messages that were written and haven't been sent.
+pub spec fn Uplink.unsent(self) -> Int {
+  @ordinary.size + @urgent.size + @line.size + @replaced + @dropped
+}
+
+// Whether every unsent message is in one of the report's three figures.
+pub spec fn Uplink.is_flushed(self) -> Bool { @ordinary.is_empty() and @urgent.is_empty() }
+
+pub fn Uplink.write(edit self, take envelopes: List<Envelope>) {
+  claim identical(self, Uplink { ..old self, ordinary: @ordinary })
+  claim identical(@ordinary, old @ordinary + envelopes)
+
+  @ordinary.append(envelopes)
+}
 
 // For the search that a join or a teleport starts, which is the last thing written at its tick.
-pub fn Uplink.write_urgent(edit self, take envelopes: List<Envelope>) { @urgent.append(envelopes) }
+pub fn Uplink.write_urgent(edit self, take envelopes: List<Envelope>) {
+  claim identical(self, Uplink { ..old self, urgent: @urgent })
+  claim identical(@urgent, old @urgent + envelopes)
+
+  @urgent.append(envelopes)
+}
 
 // Call this once for each tick online, after the client has written. Returns what leaves.
 pub fn Uplink.flush(edit self, now: Tick, contacts: Set<PlayerId>) -> List<Envelope> {
+  claim @budget == old @budget and @last_sent == result.size
+
+  // The budget is never exceeded, and nothing waits while any of it is left.
+  claim if @budget is some(most) { result.size <= most }
+  claim @line.is_empty() or @budget == result.size
+
+  // Every message counts once: as sent, replaced, dropped or still waiting.
+  claim @is_flushed() and result.size + @unsent() == (old self).unsent()
+
+  // A budget that isn't exceeded changes nothing.
+  claim if (old @line).is_empty()
+      and (@budget is none
+        or (@budget is some(most) and old @ordinary.size + old @urgent.size <= most)) {
+    identical(result, old @ordinary + old @urgent)
+      and @line.is_empty()
+      and @replaced == old @replaced
+      and @dropped == old @dropped
+  }
+
   ordinary = replace(edit @ordinary, [])
   urgent = replace(edit @urgent, [])
   if @line.is_empty() and @allowance(ordinary.size + urgent.size) == ordinary.size + urgent.size {
@@ -85,6 +122,8 @@ fn Uplink.drop_stale(edit self, now: Tick, contacts: Set<PlayerId>) {
 // Each envelope takes the place of the one in its slot, or else a new place at the end. Returns how
 // many were replaced.
 fn join_line(edit line: List<Place>, now: Tick, take envelopes: List<Envelope>) -> Int {
+  claim line.size + result == old line.size + envelopes.size
+
   var positions = Map<Slot, Size>(), replaced = 0
   for at, place in line {
     if slot_of(place.envelope) is some(slot) { positions[slot] = at }
@@ -110,6 +149,9 @@ fn join_line(edit line: List<Place>, now: Tick, take envelopes: List<Envelope>) 
 
 // The budget stays, for when the player joins again.
 pub fn Uplink.disconnect(edit self) {
+  claim @line.is_empty() and @dropped == old @dropped + old @line.size
+  claim identical(self, Uplink { ..old self, line: @line, dropped: @dropped })
+
   @dropped += @line.size
   @line.clear()
 }
