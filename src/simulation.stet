@@ -99,6 +99,13 @@ fn World.apply(edit self, action: Action) {
     if (old self).owes_search(id) and action != :disconnect(id) { @owes_search(id) }
   }
 
+  // No other event makes such a search due, since it overtakes the player's line.
+  claim every id: PlayerId {
+    if @owes_search(id) and not (old self).owes_search(id) {
+      action is :join(who, _) | :join_crowd(who, _) | :teleport(who, _) and who == id
+    }
+  }
+
   // No event but its own disconnect or join costs a client a contact, however far it jumps.
   claim every id, before in old @online {
     (action is :join(who, _) | :join_crowd(who, _) | :disconnect(who) and who == id)
@@ -167,6 +174,12 @@ fn Player.act(
   claim after Uplink.write(_, _) returned _ { Uplink.flush called }
   claim after Uplink.write_urgent(_, _) returned _ { Uplink.flush called }
   claim after Uplink.flush(_, _, _) returned sent { Network.send(envelopes: sent) called }
+
+  // Only the search that a join or a teleport made due is urgent, and only at this tick.
+  claim before Uplink.write_urgent(_, sent) { Client.search returned sent }
+  claim if not (old self).client.is_fresh() { Uplink.write_urgent never called }
+  claim if (old self).client.is_fresh() { Uplink.write_urgent called }
+  claim not @client.is_fresh()
 
   // The network carries no more than the budget.
   claim uplink.budget == old uplink.budget and uplink.is_flushed()

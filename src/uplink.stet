@@ -67,6 +67,28 @@ pub fn Uplink.write_urgent(edit self, take envelopes: List<Envelope>) {
   @urgent.append(envelopes)
 }
 
+// The places that are still wanted: those whose message is within the timeout, and isn't a greeting
+// to a former contact.
+spec fn Uplink.live_places(self, now: Int, contacts: Set<PlayerId>) -> [Place] {
+  @line.filter(place => {
+    place.written + @timeout >= now
+      and (contacts.has(place.envelope.to) or place.envelope.message is not :greeting(_, _))
+  })
+}
+
+// Whether `after` is the same message, or a greeting or a reply that may replace it.
+spec fn stands_for(after: Envelope, before: Envelope) -> Bool {
+  after.to == before.to and match before.message {
+    :greeting(_, _) => after.message is :greeting(_, _)
+    :reply(_, _) => after.message is :reply(_, _)
+    :search(_, _) => identical(after, before)
+  }
+}
+
+spec fn keeps_place(after: Place, before: Place) -> Bool {
+  after.taken == before.taken and stands_for(after.envelope, before.envelope)
+}
+
 // Call this once for each tick online, after the client has written. Returns what leaves.
 pub fn Uplink.flush(edit self, now: Tick, contacts: Set<PlayerId>) -> List<Envelope> {
   claim @budget == old @budget and @last_sent == result.size
@@ -87,6 +109,20 @@ pub fn Uplink.flush(edit self, now: Tick, contacts: Set<PlayerId>) -> List<Envel
       and @replaced == old @replaced
       and @dropped == old @dropped
   }
+
+  // Whoever a waiting message is for, only an urgent one overtakes it. It leaves if the budget
+  // reaches that far, and otherwise moves up by as many as left.
+  claim every at, before in (old self).live_places(now, contacts) {
+    turn = old @urgent.size + at
+    if turn < result.size {
+      stands_for(result[turn], before.envelope)
+    } else {
+      @line.get(turn - result.size) is some(after) and keeps_place(after, before)
+    }
+  }
+
+  // A waiting message is dropped just when it's no longer wanted.
+  claim @dropped == old @dropped + old @line.size - (old self).live_places(now, contacts).size
 
   ordinary = replace(edit @ordinary, [])
   urgent = replace(edit @urgent, [])
@@ -113,23 +149,39 @@ fn Place.is_stale(self, now: Tick, timeout: Tick, contacts: Set<PlayerId>) -> Bo
 }
 
 fn Uplink.drop_stale(edit self, now: Tick, contacts: Set<PlayerId>) {
+  claim identical(@line, (old self).live_places(now, contacts))
+  claim @dropped + @line.size == old @dropped + old @line.size
+  claim identical(self, Uplink { ..old self, line: @line, dropped: @dropped })
+
   before = @line.size
   timeout = @timeout
   @line.retain(place => not place.is_stale(now, timeout, contacts))
   @dropped += before - @line.size
 }
 
+spec fn locates(positions: Map<Slot, Size>, line: [Place]) -> Bool {
+  every slot, at in positions { at < line.size and slot_of(line[at].envelope) == slot }
+}
+
 // Each envelope takes the place of the one in its slot, or else a new place at the end. Returns how
 // many were replaced.
 fn join_line(edit line: List<Place>, now: Tick, take envelopes: List<Envelope>) -> Int {
   claim line.size + result == old line.size + envelopes.size
+  claim line.size >= old line.size
+  claim every at, before in old line { keeps_place(line[at], before) }
 
   var positions = Map<Slot, Size>(), replaced = 0
   for at, place in line {
+    invariant locates(positions, line)
+
     if slot_of(place.envelope) is some(slot) { positions[slot] = at }
   }
 
   for envelope in take envelopes {
+    invariant locates(positions, line)
+    invariant line.size >= old line.size
+      and every held, before in old line { keeps_place(line[held], before) }
+
     at = if slot_of(envelope) is some(slot) {
       positions.get_or_insert(slot, line.size)
     } else {
