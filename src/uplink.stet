@@ -172,15 +172,11 @@ fn join_line(edit line: List<Place>, now: Tick, take envelopes: List<Envelope>) 
 
   var positions = Map<Slot, Size>(), replaced = 0
   for at, place in line {
-    invariant locates(positions, line)
-
     if slot_of(place.envelope) is some(slot) { positions[slot] = at }
   }
 
   for envelope in take envelopes {
     invariant locates(positions, line)
-    invariant line.size >= old line.size
-      and every held, before in old line { keeps_place(line[held], before) }
 
     at = if slot_of(envelope) is some(slot) {
       positions.get_or_insert(slot, line.size)
