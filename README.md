@@ -1,6 +1,6 @@
 # lookout
 
-Tests whether a crowd of players can find each other with no server that holds their positions. It plays a script of movements, losses and disconnects on a simulated network, and reports late introductions, missed encounters, lost touch and connection counts.
+Tests whether a crowd of players can find each other with no server that holds their positions. It plays a script of movements, losses and disconnects on a simulated network, and reports late introductions, missed encounters, lost touch and connection counts. Given an upload budget, it also reports who falls behind.
 
     stet build
     tmp/main examples/festival.txt --seed 7 --top 3
@@ -119,10 +119,18 @@ To find how little upload a script can live on, try several budgets on it:
 - A search starts at the nearest known peer and at the player whom the lobby named. At each hop it goes to the one known peer who is nearest to where the seeker was when it began, for as long as that gets it nearer, and so it can't go around forever.
 - No message can crash a client.
 
+**For one player's line,** at each tick:
+- No more messages leave than the budget, and none waits while some of the budget is unused.
+- Every message that's handed to it counts once: as sent, replaced, dropped or still waiting. A disconnect counts all that wait as dropped.
+- If nothing was waiting and everything fits, it all leaves unchanged and in order, and nothing is replaced or dropped.
+- A waiting message is dropped just when it's older than the timeout, or is a greeting to a former contact.
+- Any other waiting message keeps its place and that place's age, whoever it's for. A greeting or a reply may give the place to another of its kind to the same peer, and a search never does. Only the search that a join or a teleport started at this tick gets ahead of it.
+
 **For the simulator:**
-- A join or a teleport makes a search due, and no other event but a disconnect takes that back. When the clients next act, that search is started and handed to the network.
+- A join or a teleport makes a search due, and no other event but a disconnect takes that back. When the clients next act, that search is started and handed to the player's line.
 - Applying an event changes nothing that a client knows, unless it's that player's own join or disconnect. So a teleport doesn't make it forget anyone.
-- In its turn, a client greets its contacts and answers each message in the inbox that it's given, and all of that is handed to the network.
+- In its turn, a client greets its contacts and answers each message in the inbox that it's given, and all of that is handed to its line. All that leaves the line is handed to the network, which counts no more as sent than the player's budget.
+- No event changes a player's budget but a `budget` event for that player.
 - At each tick, the referee counts every pair in sight once, and no other pair. It carries on the pair's encounter from the tick before, or else starts one. A player who has just joined carries none on. An encounter's delay runs to the first tick at which the two are in touch, by their clients' estimates, and no encounter is dropped.
 - Each tick of an encounter at which the two are out of touch is counted in exactly one figure: late, missed or lost touch. A tick in touch is counted in none. Printing those figures is only tested.
 - At each tick that's scored, an online player's connections, whichever end chose them, are counted once in its total and its peak, and an offline player's counts stay as they are.
@@ -130,6 +138,8 @@ To find how little upload a script can live on, try several budgets on it:
 
 ## What's only tested
 - What joins those proofs up: that the simulator applies the script, moves the players, runs the clients and scores them in that order, gives the clients and the referee the true positions, and carries the messages. Whole runs' encounters, with their causes, and connection counts are compared with a simple model. That model takes from the simulator each tick's contacts, and the reports that each client holds.
+- The rest of the line's rules: the order in which new messages join it, which of them replace others, and that a message leaves as it was written. Those and the waits are compared with a simple model.
+- Which budget a player starts with, that a disconnect empties its line, a budget's figures in the report, and that a budget that's never exceeded leaves the rest of a whole run's report alone.
 - Turning the counts into the report: on time, late, missed or lost touch, the warmup, the table, the lists and the means.
 - Reading scripts, the network's losses and delays, the lobby, the crowds' paths, and when routine searches are due.
 - That the crowd as a whole comes together, and mends itself after losses, blackouts and disconnects. A lookout is the nearest peer that a client *knows*, and on rare occasions it hasn't been told of a nearer one, or of anyone in that sector. Coming together relies on the routine searches, even if nothing is lost.
