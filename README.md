@@ -123,7 +123,7 @@ To find how little upload a script can live on, try several budgets on it:
 - No more messages leave than the budget, and none waits while some of the budget is unused.
 - Every message that's handed to it counts once: as sent, replaced, dropped or still waiting. A disconnect counts all that wait as dropped.
 - If nothing was waiting and everything fits, it all leaves unchanged and in order, and nothing is replaced or dropped.
-- A waiting message is dropped just when it's older than the timeout, or is a greeting to a former contact.
+- Short of a disconnect, a waiting message is dropped just when it's older than the timeout, or is a greeting to a former contact.
 - Any other waiting message keeps its place and that place's age, whoever it's for. A greeting or a reply may give the place to another of its kind to the same peer, and a search never does. Only the search that a join or a teleport started at this tick gets ahead of it.
 
 **For the simulator:**
@@ -139,7 +139,7 @@ To find how little upload a script can live on, try several budgets on it:
 ## What's only tested
 - What joins those proofs up: that the simulator applies the script, moves the players, runs the clients and scores them in that order, gives the clients and the referee the true positions, and carries the messages. Whole runs' encounters, with their causes, and connection counts are compared with a simple model. That model takes from the simulator each tick's contacts, and the reports that each client holds.
 - The rest of the line's rules: the order in which new messages join it, which of them replace others, and that a message leaves as it was written. Those and the waits are compared with a simple model.
-- Which budget a player starts with, that a disconnect empties its line, a budget's figures in the report, and that a budget that's never exceeded leaves the rest of a whole run's report alone.
+- Which budget a player starts with, that its line is given the timeout and the client's contacts and is told of a disconnect, a budget's figures in the report, and that a budget that's never exceeded leaves the rest of a whole run's report alone.
 - Turning the counts into the report: on time, late, missed or lost touch, the warmup, the table, the lists and the means.
 - Reading scripts, the network's losses and delays, the lobby, the crowds' paths, and when routine searches are due.
 - That the crowd as a whole comes together, and mends itself after losses, blackouts and disconnects. A lookout is the nearest peer that a client *knows*, and on rare occasions it hasn't been told of a nearer one, or of anyone in that sector. Coming together relies on the routine searches, even if nothing is lost.
