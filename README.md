@@ -43,7 +43,7 @@ With no file, the script is read from standard input. The same script and seed g
 
 ## What a client does
 - It keeps the newest position and course that it has heard for each peer, and assumes that the peer has carried on that way.
-- It connects to everyone it knows within sight, and to a *lookout*, the nearest peer it knows, in each of eight compass sectors. If it has only heard of that peer secondhand, it also keeps the nearest one that it has heard from directly.
+- It connects to everyone it knows within sight, and to a *lookout*, the nearest peer it knows, in each of eight compass sectors. If it has only heard of that peer secondhand, it also keeps the nearest one that it has heard from directly. A cap on its contacts, described below, may leave out some of those in sight.
 - It greets each contact at every tick. The contact introduces anyone whose path is converging with the client's, and anyone who would be a nearer lookout. A contact who is out of sight may never greet back, so the greeting to it names anyone whose path is converging with its own.
 - It searches when it joins or teleports, when it's alone, and now and then besides. A search starts at the nearest known peer and at a player named by a lobby, which knows only who is online. It's passed from peer to peer toward the client's position, and each of them makes introductions.
 
@@ -61,6 +61,7 @@ Each line is a setting or an event, and `#` starts a comment. A line ends with a
 | `latency 1 2` | The least and the most ticks that a message takes |
 | `timeout 20` | How old a peer's newest position may be before the peer is forgotten. Keep it at several times the latency |
 | `recheck 50` | The ticks between a client's routine searches. 0 turns them off |
+| `contacts N` | The most contacts that a client may have, at least 16. By default there's no cap |
 | `seed 1` | Decides the losses, the delays, the lobby's picks and the crowds' paths |
 | `budget N` | The most messages that each player may send in one tick. By default there's no limit. The option `--budget N` takes this setting's place |
 
@@ -78,6 +79,13 @@ Each line is a setting or an event, and `#` starts a comment. A line ends with a
 In `walk`, `teleport`, `disconnect`, `loss` and `budget`, `fan*` names everyone online whose name starts with `fan`.
 
 On one core, 10,000 scattered players take about 45 seconds for 200 ticks. Where everyone sees everyone, the time grows with the cube of their number, and 300 take about 35 seconds for 100 ticks. In a line from north to south it grows with the square, and 40,000 take about a second for each tick.
+
+## Capping contacts
+With `contacts N`, a client still chooses its contacts afresh at each tick. If that gives more than N, it leaves out the farthest, by its own estimate, until N remain. Of two equally far, the one who first joined later goes first. The rest keep their order.
+
+**A cap never leaves a sector without its lookout,** however far away that is. A peer in a sector is only left out if another contact there is at least as near, and one that has been heard from directly isn't left out for a rumor. Otherwise the next farthest goes in its place, even if it's in sight. That spares at most two in each sector, so a cap of 16 always has room for them.
+
+A peer who is left out isn't greeted or listed under `ends with`, and a waiting greeting to it is dropped. But it's still known: the two can be in touch, it's introduced to others, and it gets a reply to each greeting, like any peer who isn't a contact. So a cap can mean more messages, and not fewer. A contact in sight only gets introductions by greeting back or searching. A player whom many others choose may still have more than N connections.
 
 ## Upload budgets
 A *budget* is the most messages, of any kind, that a player may send in one tick. Clients choose contacts and write messages in the same way with or without one. If a player had nothing left waiting, and all that it writes at a tick fits, it all leaves. Otherwise:

@@ -1,5 +1,5 @@
 // The rules that each client follows. All that it knows of other players comes from its inbox.
-import ./contacts { Sighting, is_wanted, keeps_watch }
+import ./contacts { Cap, Sighting, has_all_in_sight, is_wanted, keeps_watch }
 import ./geometry { Distance, Motion, Point, Sector, Tick, squared_gap }
 import ./introductions { Asker }
 import ./messages { Envelope, Greeting, Message }
@@ -10,6 +10,7 @@ pub data Rules {
   lookahead: Tick = 15,  // How long before two peers meet they're introduced.
   timeout: Tick = 20,    // How old a peer's newest report may be before the peer is forgotten.
   recheck: Tick = 50,    // How often a client that has contacts searches again. 0 is never.
+  cap: Cap? = none,      // With none, a client may have any number of contacts.
 }
 
 pub type Client {
@@ -21,7 +22,8 @@ pub type Client {
   pub readonly contacts: Set<PlayerId> = Set(),
 }
   claim shows_everyone(@view, @known, @motion.position)
-  claim keeps_watch(@contacts, @view, @rules.sight)
+  claim has_all_in_sight(@contacts, @view, @rules.sight) or @rules.cap == @contacts.size
+  claim keeps_watch(@contacts, @view)
   claim every player in @contacts { is_wanted(player, @view, @rules.sight) }
   claim @known.timeout == @rules.timeout
   claim every method { never_goes_back(old @known, @known) }
@@ -150,7 +152,8 @@ pub fn Client.update(edit self, now: Tick, motion: Motion, inbox: [Message]) {
   for message in inbox { learn_from(edit @known, message) }
   @motion = motion
   @view = @known.peers.map((_, peer) => sighting_of(peer, @known, motion.position))
-  @contacts = contacts.choose(@view, @rules.sight)
+  chosen = contacts.choose(@view, @rules.sight)
+  @contacts = if @rules.cap is some(cap) { contacts.trim(chosen, @view, cap) } else { chosen }
 }
 
 // Whether the peer's newest report, carried forward to now, puts it within sight.

@@ -246,3 +246,23 @@ test "a greeting names those who converge with a contact that's out of sight, an
     )
   }
 }
+
+test "a peer who is left out isn't greeted, but is still seen, introduced and answered" {
+  // Players 1 to 17 stand in a row to Ann's east.
+  var ann = Client(0, standing(0, 0), Rules { cap: 16 })
+  ann.update(0, standing(0, 0), List.filled_by(17, at => word_from(at + 1, 0, standing(at + 1, 0))))
+  expect ann.greet().map(sent => sent.to) == List.filled_by(16, at => at + 1)
+  expect ann.sees(17)
+
+  everyone = ann.view.map(seen => seen.report)
+  last = client_at(17, 0, standing(17, 0), [:reply(ann.report(), everyone)])
+  expect ann.answer(:greeting(last.greeting(), []))
+    == [Envelope { to: 17, message: :reply(ann.report(), []) }]
+  stranger = client_at(18, 0, standing(0, 5), [])
+  expect ann.answer(:greeting(stranger.greeting(), []))
+    == [Envelope { to: 18, message: :reply(ann.report(), everyone) }]
+
+  // The choice is made afresh from the row's other end.
+  ann.update(1, standing(18, 0), [])
+  expect ann.greet().map(sent => sent.to) == List.filled_by(16, at => at + 2)
+}

@@ -2,6 +2,12 @@
 import ./geometry { Distance, Motion, Point, Sector }
 import ./roster { PlayerId, Report }
 
+pub const min_cap = 16  // This has room for two lookouts in each sector.
+pub const max_cap = 1_000_000_000
+
+// The most contacts that a client may have.
+pub type Cap = Int where min_cap <= it <= max_cap
+
 // A known peer as it's seen from some point. `motion` is its report's, carried forward to now.
 pub data Sighting {
   report: Report,
@@ -52,17 +58,16 @@ pub fn find_nearest(view: [Sighting], sector: Sector, only_confirmed: Bool = fal
   nearest
 }
 
-// Everyone in sight is a contact. However far away any other peer is, it's only left out for a
-// contact in its sector that's at least as near, and a confirmed peer is never left out for a
-// rumor.
-pub spec fn keeps_watch(contacts: Set<PlayerId>, view: [Sighting], sight: Distance) -> Bool {
+pub spec fn has_all_in_sight(contacts: Set<PlayerId>, view: [Sighting], sight: Distance) -> Bool {
   every peer in view {
-    if peer.squared_distance <= sight * sight {
-      contacts.has(peer.report.player)
-    } else {
-      peer.sector is none or is_covered(contacts, view, peer)
-    }
+    if peer.squared_distance <= sight * sight { contacts.has(peer.report.player) }
   }
+}
+
+// However far away a peer in a sector is, it's only left out for a contact there that's at least as
+// near, and a confirmed peer is never left out for a rumor.
+pub spec fn keeps_watch(contacts: Set<PlayerId>, view: [Sighting]) -> Bool {
+  every peer in view { peer.sector is none or is_covered(contacts, view, peer) }
 }
 
 pub spec fn is_covered(contacts: Set<PlayerId>, view: [Sighting], peer: Sighting) -> Bool {
@@ -86,7 +91,7 @@ pub spec fn is_wanted(player: PlayerId, view: [Sighting], sight: Distance) -> Bo
 }
 
 pub fn choose(view: [Sighting], sight: Distance) -> Set<PlayerId> {
-  claim keeps_watch(result, view, sight)
+  claim has_all_in_sight(result, view, sight) and keeps_watch(result, view)
   claim every player in result { is_wanted(player, view, sight) }
 
   var chosen = Set<PlayerId>()
@@ -106,5 +111,39 @@ pub fn choose(view: [Sighting], sight: Distance) -> Set<PlayerId> {
     }
   }
 
+  chosen
+}
+
+// The fewest peers who keep watch: in each sector, the nearest confirmed one, and a rumored one if
+// it's nearer still.
+fn lookouts(peers: [Sighting]) -> Set<PlayerId> {
+  var found = Set<PlayerId>()
+  for sector in Sector.all {
+    nearest = find_nearest(peers, sector) else continue
+    surest = find_nearest(peers, sector, only_confirmed: true) else nearest
+    found.add(peers[surest].report.player)
+    if peers[nearest].squared_distance < peers[surest].squared_distance {
+      found.add(peers[nearest].report.player)
+    }
+  }
+
+  found
+}
+
+// Leaves out the farthest of those who were chosen until `cap` remain, but never a lookout.
+pub fn trim(take chosen: Set<PlayerId>, view: [Sighting], cap: Cap) -> Set<PlayerId> {
+  if chosen.size <= cap { return chosen }
+
+  // Ids are in the order in which players first joined.
+  nearest_first = view
+    .filter(peer => chosen.has(peer.report.player))
+    .sorted_by(peer => (peer.squared_distance, peer.report.player))
+  var kept = lookouts(nearest_first)
+  for peer in nearest_first {
+    if kept.size == cap { break }
+    kept.add(peer.report.player)
+  }
+
+  chosen.retain(player => kept.has(player))
   chosen
 }

@@ -1,5 +1,6 @@
 // Reads a script of settings and timed events. README.md gives the format.
 import ./client { Rules }
+import ./contacts { Cap }
 import ./geometry { Coordinate, Distance, Point, Tick, Velocity, world_edge }
 import ./network { Latency, Percent }
 import ./roster { PlayerId }
@@ -61,6 +62,7 @@ fn Line.distance(self, word: Str) -> Distance { @int(word, 0, world_edge) }
 fn Line.ticks(self, word: Str, least: Tick = 0) -> Tick { @int(word, least, geometry.max_tick) }
 fn Line.percent(self, word: Str) -> Percent { @int(word, 0, 100) }
 fn Line.budget(self, word: Str) -> Budget { @int(word, 0, uplink.max_budget) }
+fn Line.cap(self, word: Str) -> Cap { @int(word, contacts.min_cap, contacts.max_cap) }
 
 fn Settings.read(edit self, line: Line) {
   match line.words {
@@ -68,6 +70,7 @@ fn Settings.read(edit self, line: Line) {
     ["lookahead", ticks] => @rules.lookahead = line.ticks(ticks)
     ["timeout", ticks] => @rules.timeout = line.ticks(ticks, least: 1)
     ["recheck", ticks] => @rules.recheck = line.ticks(ticks)
+    ["contacts", count] => @rules.cap = line.cap(count)
     ["ticks", ticks] => @ticks = line.ticks(ticks, least: 1)
     ["warmup", ticks] => @warmup = line.ticks(ticks)
     ["seed", seed] => @seed = line.int(seed, Int.min_value(), Int.max_value())

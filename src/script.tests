@@ -110,3 +110,16 @@ test "a budget is given to everyone by a setting, and to players who are online 
   expect mistake_in("0 join ann 0 0\n{each("budget", "5 budget ann")} {bad}")
     == "2: expected a whole number from 0 to 1000000000, but got '{bad}'"
 }
+
+test "a cap on contacts is from 16 to a billion, and by default there's none" {
+  expect parse("").settings.rules.cap is none
+  for cap in [16, 1_000_000_000] {
+    expect parse("contacts 20\ncontacts {cap}").settings.rules.cap == cap
+  }
+
+  expect mistake_in("contacts").starts_with("1: expected a setting")
+
+  bad = each("15", "0", "-16", "1000000001", "16.5", "none")
+  expect mistake_in("0 join ann 0 0\ncontacts {bad}")
+    == "2: expected a whole number from 16 to 1000000000, but got '{bad}'"
+}
