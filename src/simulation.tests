@@ -495,3 +495,39 @@ test "the loads add up to what the network carried, and the warmup changes only 
   uploads = whole.uploads.map(its => Uploads { ..its, loads: its.loads.map(_ => Load {}) })
   expect played("{text}warmup 20", seed) == Results { ..whole, encounters: [], uploads }
 }
+
+test "under a cap, a crowd on one spot keeps a player who walks off, and sees it coming back" {
+  seed = each(0..5)
+  text = """
+    contacts 16
+    recheck 10
+    warmup 40
+    0 join ann 0 0
+    0 crowd fan 25 0 0 0 0
+    30 walk ann 20 0
+    """
+  for fan in played("{text}\nticks 80", seed).connections[1..] {
+    expect fan.at_end is some(chosen) and chosen.size == 16 and chosen.has(0)
+  }
+
+  met = played("{text}\nticks 130\n80 walk ann -20 0", seed).encounters
+  expect met.size == 25 and met.all(each => each.outcome() is :on_time)
+}
+
+// With this seed the lobby sends the newcomer to fan24, whom the cap makes every other fan leave
+// out.
+test "a contact in sight who never greets back or searches gets no introductions" {
+  text = "recheck 0\nticks 60\n0 crowd fan 25 0 0 0 0\n20 join far 1000 0\n"
+  for (setting, watchers) in [("", 25), ("contacts 16", 1)] {
+    ends = played(text + setting, 3).connections.filter_map(each => each.at_end)
+    expect ends.count(chosen => chosen.has(25)) == watchers
+  }
+}
+
+test "a cap that's just enough changes nothing, and any less does" {
+  seed = each(0..5)
+  text = "ticks 40\nrecheck 10\n0 crowd fan 20 0 0 30 3\n0 loss 10\n{each("", "budget 10")}\n"
+  whole = played(text, seed)
+  expect played("{text}contacts 19", seed) == whole
+  expect played("{text}contacts 18", seed) != whole
+}

@@ -34,12 +34,25 @@ grep -v '^  ' out
 grep -q '^Sent per player and tick: mean 20.0, peak 20 (fan1)$' out
 test "$(grep -c 'behind for 50 ticks$' out)" = 150
 
+# Under a cap, 150 players on one spot each end with exactly 16 contacts, including a far lookout.
+"$PROGRAM" --players > out <<END
+ticks 70
+recheck 10
+contacts 16
+0 join far 0 0
+0 crowd fan 150 0 0 0 0
+40 teleport far 1000000000 0
+END
+grep -v ', ends ' out
+test "$(grep -cE '^fan.*, ends with far( fan[0-9]+){15}$' out)" = 150
+
 most=1000000000
 "$PROGRAM" > out <<END
 sight $most
 lookahead $most
 timeout $most
 recheck $most
+contacts $most
 seed -9223372036854775808
 0 join ann -$most -$most
 0 join bob $most $most
