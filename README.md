@@ -85,7 +85,7 @@ With `contacts N`, a client still chooses its contacts afresh at each tick. If t
 
 **A cap never leaves a sector without its lookout,** however far away that is. A peer in a sector is only left out if another contact there is at least as near, and one that has been heard from directly isn't left out for a rumor. Otherwise the next farthest goes in its place, even if it's in sight. That spares at most two in each sector, so a cap of 16 always has room for them.
 
-A peer who is left out isn't greeted or listed under `ends with`, and a waiting greeting to it is dropped. But it's still known: the two can be in touch, it's introduced to others, and it gets a reply to each greeting, like any peer who isn't a contact. So a cap can mean more messages, and not fewer. A contact in sight only gets introductions by greeting back or searching. A player whom many others choose may still have more than N connections.
+A peer who is left out isn't greeted or listed under `ends with`, and a waiting greeting to it is dropped. But it's still known: the two can be in touch, it's introduced to others, and it gets a reply to each greeting, like any peer who isn't a contact. So a cap can mean more messages, and not fewer. A contact in sight only gets introductions by greeting back or searching, so a player whom everyone leaves out can't pass on what it knows until it's asked. A player whom many others choose may still have more than N connections.
 
 ## Upload budgets
 A *budget* is the most messages, of any kind, that a player may send in one tick. Clients choose contacts and write messages in the same way with or without one. If a player had nothing left waiting, and all that it writes at a tick fits, it all leaves. Otherwise:
@@ -118,8 +118,10 @@ To find how little upload a script can live on, try several budgets on it:
 - The estimate is where the peer would be by now if it had kept the course in its newest report, sliding along the world's edge if it reached it.
 - Every position but the client's own is in exactly one sector, even on a boundary.
 - An older position never replaces a newer one, even after the newer one has been forgotten. Every newer one that arrives within the timeout is taken in, and none is made up or changed as it's passed on.
-- The client's contacts include everyone it knows within sight, and the nearest peer it knows in each sector, however far away. Any other contact is as near as any in its sector that it has heard from directly.
-- A peer is only forgotten once its newest position is older than the timeout. Until then it's only left out for a contact in the same sector that's at least as near, and never for a rumor if it has been heard from directly.
+- The client's contacts include the nearest peer it knows in each sector, however far away and whatever its cap. Unless it's at its cap, they include everyone it knows within sight. Any other contact is as near as any in its sector that it has heard from directly.
+- It never has more contacts than its cap, and has exactly that many if it leaves anyone out. The rest keep their order, and a cap that isn't exceeded leaves its contacts as they would be with none.
+- A cap only keeps a farther peer in place of a nearer one, or a later joiner in place of one who is equally far, if it's the nearest in its sector, or the nearest there that has been heard from directly. Which of several equally near lookouts it spares, and that it spares no more of them than it needs, is only tested.
+- A peer is only forgotten once its newest position is older than the timeout. Until then, if it's in a sector, it's only left out when a contact there is at least as near, and never for a rumor if it has been heard from directly.
 - A peer counts as heard from directly exactly when a greeting or a reply of its own has arrived that's no older than the timeout. An introduction or a search doesn't count, and a delayed message never shortens that time.
 - The client greets every contact with its true position, course and contacts.
 - A greeter is told of every known peer who isn't its contact yet and who, if both keep their reported courses, is in its sight now or at any tick of the lookahead. Telling it of nearer lookouts, and of nobody else, is only tested.
@@ -148,6 +150,7 @@ To find how little upload a script can live on, try several budgets on it:
 - What joins those proofs up: that the simulator applies the script, moves the players, runs the clients and scores them in that order, gives the clients and the referee the true positions, and carries the messages. Whole runs' encounters, with their causes, and connection counts are compared with a simple model. That model takes from the simulator each tick's contacts, and the reports that each client holds.
 - The rest of the line's rules: the order in which new messages join it, which of them replace others, and that a message leaves as it was written. Those and the waits are compared with a simple model.
 - Which budget a player starts with, that its line is given the timeout and the client's contacts and is told of a disconnect, a budget's figures in the report, and that a budget that's never exceeded leaves the rest of a whole run's report alone.
+- That each client is given the script's cap, that players are numbered in the order in which they first joined, and that a cap that's never exceeded leaves a whole run's report alone.
 - Turning the counts into the report: on time, late, missed or lost touch, the warmup, the table, the lists and the means.
 - Reading scripts, the network's losses and delays, the lobby, the crowds' paths, and when routine searches are due.
 - That the crowd as a whole comes together, and mends itself after losses, blackouts and disconnects. A lookout is the nearest peer that a client *knows*, and on rare occasions it hasn't been told of a nearer one, or of anyone in that sector. Coming together relies on the routine searches, even if nothing is lost.

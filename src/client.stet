@@ -23,6 +23,7 @@ pub type Client {
 }
   claim shows_everyone(@view, @known, @motion.position)
   claim has_all_in_sight(@contacts, @view, @rules.sight) or @rules.cap == @contacts.size
+  claim if @rules.cap is some(cap) { @contacts.size <= cap }
   claim keeps_watch(@contacts, @view)
   claim every player in @contacts { is_wanted(player, @view, @rules.sight) }
   claim @known.timeout == @rules.timeout
@@ -147,6 +148,14 @@ pub fn Client.update(edit self, now: Tick, motion: Motion, inbox: [Message]) {
   // Contacts are chosen from the new position, and a teleport's search is still owed.
   claim @motion == motion and @known.now == now
   claim @is_fresh() == (old self).is_fresh()
+
+  // A cap that's exceeded is filled exactly. Any other changes nothing, not even the order.
+  claim if @rules.cap is some(cap) and contacts.choose(@view, @rules.sight).size > cap {
+    @contacts.size == cap
+      and identical(@contacts, contacts.trim(contacts.choose(@view, @rules.sight), @view, cap))
+  } else {
+    identical(@contacts, contacts.choose(@view, @rules.sight))
+  }
 
   @known.advance(now)
   for message in inbox { learn_from(edit @known, message) }

@@ -114,11 +114,31 @@ pub fn choose(view: [Sighting], sight: Distance) -> Set<PlayerId> {
   chosen
 }
 
+// Whether the player is the nearest in some sector, or the nearest confirmed one there.
+spec fn is_lookout(player: PlayerId, view: [Sighting]) -> Bool {
+  any peer in view {
+    peer.report.player == player and peer.sector is not none and every other in view {
+      if other.sector == peer.sector and (other.is_confirmed or not peer.is_confirmed) {
+        covers(peer, other)
+      }
+    }
+  }
+}
+
 // The fewest peers who keep watch: in each sector, the nearest confirmed one, and a rumored one if
 // it's nearer still.
 fn lookouts(peers: [Sighting]) -> Set<PlayerId> {
+  claim keeps_watch(result, peers) and result.size <= min_cap
+  claim every player in result { is_lookout(player, peers) }
+
   var found = Set<PlayerId>()
-  for sector in Sector.all {
+  for done, sector in Sector.all {
+    invariant found.size <= 2 * done
+    invariant every player in found { is_lookout(player, peers) }
+    invariant every peer in peers {
+      if peer.sector is some(its) and Int(its) < done { is_covered(found, peers, peer) }
+    }
+
     nearest = find_nearest(peers, sector) else continue
     surest = find_nearest(peers, sector, only_confirmed: true) else nearest
     found.add(peers[surest].report.player)
@@ -130,20 +150,150 @@ fn lookouts(peers: [Sighting]) -> Set<PlayerId> {
   found
 }
 
-// Leaves out the farthest of those who were chosen until `cap` remain, but never a lookout.
-pub fn trim(take chosen: Set<PlayerId>, view: [Sighting], cap: Cap) -> Set<PlayerId> {
-  if chosen.size <= cap { return chosen }
+// Whether `peer` is farther than `other`, or is as far and first joined later.
+spec fn ranks_below(peer: Sighting, other: Sighting) -> Bool {
+  peer.squared_distance > other.squared_distance
+    or (peer.squared_distance == other.squared_distance
+      and peer.report.player > other.report.player)
+}
 
-  // Ids are in the order in which players first joined.
-  nearest_first = view
+spec fn is_ranked(peers: [Sighting]) -> Bool {
+  every at, peer in peers {
+    every earlier in 0..at { not ranks_below(peers[earlier], peer) }
+  }
+}
+
+spec fn ranks_as_high(player: PlayerId, other: Sighting, view: [Sighting]) -> Bool {
+  any peer in view {
+    peer.report.player == player and not ranks_below(peer, other)
+  }
+}
+
+spec fn shows_just(peers: [Sighting], chosen: Set<PlayerId>, view: [Sighting]) -> Bool {
+  (every peer in peers { view.has(peer) and chosen.has(peer.report.player) })
+    and every peer in view {
+      if chosen.has(peer.report.player) { peers.has(peer) }
+    }
+}
+
+// Ids are in the order in which players first joined.
+fn nearest_first(chosen: Set<PlayerId>, view: [Sighting]) -> List<Sighting> {
+  claim shows_just(result, chosen, view)
+  claim is_ranked(result)
+
+  view
     .filter(peer => chosen.has(peer.report.player))
     .sorted_by(peer => (peer.squared_distance, peer.report.player))
-  var kept = lookouts(nearest_first)
-  for peer in nearest_first {
-    if kept.size == cap { break }
-    kept.add(peer.report.player)
+}
+
+// Adds peers, in order, for as long as there's room.
+fn fill(edit kept: Set<PlayerId>, ranked: [Sighting], cap: Cap) {
+  proved require kept.size <= cap and is_ranked(ranked)
+  claim kept.has_all(old kept) and kept.size <= cap
+  claim kept.size == cap or every peer in ranked { kept.has(peer.report.player) }
+  claim every player in kept {
+    (old kept).has(player) or any peer in ranked { peer.report.player == player }
   }
 
-  chosen.retain(player => kept.has(player))
-  chosen
+  claim every peer in ranked {
+    kept.has(peer.report.player) or every player in kept {
+      (old kept).has(player) or ranks_as_high(player, peer, ranked)
+    }
+  }
+
+  for at, peer in ranked {
+    invariant kept.has_all(old kept) and kept.size <= cap
+    invariant every done in 0..at { kept.has(ranked[done].report.player) }
+    invariant every player in kept {
+      (old kept).has(player) or any done in 0..at { ranked[done].report.player == player }
+    }
+
+    if kept.size == cap { return }
+    kept.add(peer.report.player)
+  }
+}
+
+// Leaves out the farthest of those who were chosen until `cap` remain, but never a lookout.
+pub fn trim(take chosen: Set<PlayerId>, view: [Sighting], cap: Cap) -> Set<PlayerId> {
+  proved require keeps_watch(chosen, view)
+  proved require every player in chosen {
+    any peer in view { peer.report.player == player }
+  }
+
+  claim result.size == min(old chosen.size, cap)
+  claim if old chosen.size <= cap { identical(result, old chosen) }
+
+  // Nobody is added, and the rest keep their order.
+  claim result.keys() == (old chosen).keys().filter(player => result.has(player))
+
+  // No crowd is so dense that it blinds the client in some direction.
+  claim keeps_watch(result, view)
+
+  // Only a lookout stays in place of someone who outranks it.
+  claim every peer in view {
+    if (old chosen).has(peer.report.player) and not result.has(peer.report.player) {
+      every player in result {
+        ranks_as_high(player, peer, view) or is_lookout(player, view)
+      }
+    }
+  }
+
+  if chosen.size <= cap { return chosen }
+
+  ranked = nearest_first(chosen, view)
+  var kept = lookouts(ranked)
+  proof lookouts_carry_over(kept, chosen, ranked, view)
+  spec spared = kept
+  fill(edit kept, ranked, cap)
+  prove chosen.has_all(kept)
+  prove kept.size == cap by { subset_is_no_larger(chosen, kept) }
+  prove every peer in ranked {
+    kept.has(peer.report.player)
+      or every player in kept { spared.has(player) or ranks_as_high(player, peer, view) }
+  }
+
+  prove every peer in view {
+    if chosen.has(peer.report.player) and not kept.has(peer.report.player) {
+      every player in kept {
+        ranks_as_high(player, peer, view) or is_lookout(player, view)
+      }
+    }
+  } by {
+    prove ranked.has(peer)
+    prove every player in kept { spared.has(player) or ranks_as_high(player, peer, view) }
+  }
+
+  in_order_of(chosen, kept)
+}
+
+fn in_order_of(chosen: Set<PlayerId>, kept: Set<PlayerId>) -> Set<PlayerId> {
+  proved require chosen.has_all(kept)
+  claim result.size == kept.size
+    and every player: PlayerId { result.has(player) == kept.has(player) }
+  claim result.keys() == chosen.keys().filter(player => result.has(player))
+
+  ordered = chosen.filter(player => kept.has(player))
+  proof subset_is_no_larger(ordered, kept)
+  proof subset_is_no_larger(kept, ordered)
+  prove ordered.keys() == chosen.keys().filter(player => kept.has(player))
+  ordered
+}
+
+proof fn subset_is_no_larger(part: Set<PlayerId>, whole: Set<PlayerId>) {
+  claim if whole.has_all(part) { part.size <= whole.size }
+
+  if whole.has_all(part) { pigeonhole(part.keys(), player => player, whole.keys()) }
+}
+
+// The lookouts among those who were chosen are the lookouts of the whole view.
+proof fn lookouts_carry_over(
+  found: Set<PlayerId>,
+  chosen: Set<PlayerId>,
+  peers: [Sighting],
+  view: [Sighting],
+) {
+  require keeps_watch(chosen, view), shows_just(peers, chosen, view)
+  require keeps_watch(found, peers), every player in found { is_lookout(player, peers) }
+  claim keeps_watch(found, view)
+  claim every player in found { is_lookout(player, view) }
 }
