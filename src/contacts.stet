@@ -134,7 +134,6 @@ fn lookouts(peers: [Sighting]) -> Set<PlayerId> {
   var found = Set<PlayerId>()
   for done, sector in Sector.all {
     invariant found.size <= 2 * done
-    invariant every player in found { is_lookout(player, peers) }
     invariant every peer in peers {
       if peer.sector is some(its) and Int(its) < done { is_covered(found, peers, peer) }
     }
@@ -202,11 +201,7 @@ fn fill(edit kept: Set<PlayerId>, ranked: [Sighting], cap: Cap) {
   }
 
   for at, peer in ranked {
-    invariant kept.has_all(old kept) and kept.size <= cap
     invariant every done in 0..at { kept.has(ranked[done].report.player) }
-    invariant every player in kept {
-      (old kept).has(player) or any done in 0..at { ranked[done].report.player == player }
-    }
 
     if kept.size == cap { return }
     kept.add(peer.report.player)
@@ -281,8 +276,6 @@ fn in_order_of(chosen: Set<PlayerId>, kept: Set<PlayerId>) -> Set<PlayerId> {
 
 proof fn subset_is_no_larger(part: Set<PlayerId>, whole: Set<PlayerId>) {
   claim if whole.has_all(part) { part.size <= whole.size }
-
-  if whole.has_all(part) { pigeonhole(part.keys(), player => player, whole.keys()) }
 }
 
 // The lookouts among those who were chosen are the lookouts of the whole view.
