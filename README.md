@@ -83,7 +83,7 @@ On one core, 10,000 scattered players take about 45 seconds for 200 ticks. Where
 ## Capping contacts
 With `contacts N`, a client still chooses its contacts afresh at each tick. If that gives more than N, it leaves out the farthest, by its own estimate, until N remain. Of two equally far, the one who first joined later goes first. The rest keep their order.
 
-**A cap never leaves a sector without its lookout,** however far away that is. A peer in a sector is only left out if another contact there is at least as near, and one that has been heard from directly isn't left out for a rumor. Otherwise the next farthest goes in its place, even if it's in sight. That spares at most two in each sector, so a cap of 16 always has room for them.
+**A cap never leaves a sector without its lookout,** however far away that is. If the lookout is only known secondhand, the nearest peer there that has been heard from directly is spared too. The next farthest goes in place of one who is spared, even if it's in sight. That spares at most two in each sector, so a cap of 16 always has room for them.
 
 A peer who is left out isn't greeted or listed under `ends with`, and a waiting greeting to it is dropped. But it's still known: the two can be in touch, it's introduced to others, and it gets a reply to each greeting, like any peer who isn't a contact. So a cap can mean more messages, and not fewer. A contact in sight only gets introductions by greeting back or searching, so a player whom everyone leaves out can't pass on what it knows until it's asked. A player whom many others choose may still have more than N connections.
 
@@ -114,14 +114,15 @@ To find how little upload a script can live on, try several budgets on it:
     done
 
 ## What's proved
-**For one client,** whatever messages it gets and in whatever order. "In sight" and "nearest" go by the client's estimate of where each peer is.
+**For one client,** whatever messages it gets and in whatever order. "In sight" and "nearest" go by the client's estimate of where each peer is. "Greets", "is told" and "goes to" speak of the messages that it writes, which may still wait, be replaced or dropped, or get lost.
 - The estimate is where the peer would be by now if it had kept the course in its newest report, sliding along the world's edge if it reached it.
 - Every position but the client's own is in exactly one sector, even on a boundary.
 - An older position never replaces a newer one, even after the newer one has been forgotten. Every newer one that arrives within the timeout is taken in, and none is made up or changed as it's passed on.
 - The client's contacts include the nearest peer it knows in each sector, however far away and whatever its cap. Unless it's at its cap, they include everyone it knows within sight. Any other contact is as near as any in its sector that it has heard from directly.
 - It never has more contacts than its cap, and has exactly that many if it leaves anyone out. The rest keep their order, and a cap that isn't exceeded leaves its contacts as they would be with none.
-- A cap only keeps a farther peer in place of a nearer one, or a later joiner in place of one who is equally far, if it's the nearest in its sector, or the nearest there that has been heard from directly. Which of several equally near lookouts it spares, and that it spares no more of them than it needs, is only tested.
-- A peer is only forgotten once its newest position is older than the timeout. Until then, if it's in a sector, it's only left out when a contact there is at least as near, and never for a rumor if it has been heard from directly.
+- A cap leaves out the farthest first, and of two equally far, the later joiner. The only peers it may spare are the nearest in each sector, and the nearest there that has been heard from directly. Which of several equally near lookouts it spares, and that it spares no more of them than it needs, is only tested.
+- A peer is only forgotten once its newest position is older than the timeout.
+- If the client has heard directly from anyone in a sector, the nearest of those is a contact. A cap may leave out the others, even for a nearer peer who is only known secondhand.
 - A peer counts as heard from directly exactly when a greeting or a reply of its own has arrived that's no older than the timeout. An introduction or a search doesn't count, and a delayed message never shortens that time.
 - The client greets every contact with its true position, course and contacts.
 - A greeter is told of every known peer who isn't its contact yet and who, if both keep their reported courses, is in its sight now or at any tick of the lookahead. Telling it of nearer lookouts, and of nobody else, is only tested.
@@ -134,23 +135,25 @@ To find how little upload a script can live on, try several budgets on it:
 - Every message that's handed to it counts once: as sent, replaced, dropped or still waiting. A disconnect counts all that wait as dropped.
 - If nothing was waiting and everything fits, it all leaves unchanged and in order, and nothing is replaced or dropped.
 - Short of a disconnect, a waiting message is dropped just when it's older than the timeout, or is a greeting to a former contact.
-- Any other waiting message keeps its place and that place's age, whoever it's for. A greeting or a reply may give the place to another of its kind to the same peer, and a search never does. Only the search that a join or a teleport started at this tick gets ahead of it.
+- Any other waiting message keeps its place and that place's age, whoever it's for. A greeting or a reply may give the place to another of its kind to the same peer, and a search never does.
+- Nothing overtakes a waiting message, unless a join or a teleport started a search at this tick. Then just as many messages get ahead as that search has. That they're the search's own is only tested.
 
 **For the simulator:**
 - A join or a teleport makes a search due, and no other event but a disconnect takes that back. When the clients next act, that search is started and handed to the player's line.
 - Applying an event changes nothing that a client knows, unless it's that player's own join or disconnect. So a teleport doesn't make it forget anyone.
 - In its turn, a client greets its contacts and answers each message in the inbox that it's given, and all of that is handed to its line. All that leaves the line is handed to the network, which counts no more as sent than the player's budget.
 - No event changes a player's budget but a `budget` event for that player.
-- At each tick, the referee counts every pair in sight once, and no other pair. It carries on the pair's encounter from the tick before, or else starts one. A player who has just joined carries none on. An encounter's delay runs to the first tick at which the two are in touch, by their clients' estimates, and no encounter is dropped.
+- At each tick, the *referee*, which keeps the score, counts every pair in sight once, and no other pair. It carries on the pair's encounter from the tick before, or else starts one. A player who has just joined starts new ones, and no encounter is dropped. Whether an encounter is by walk, teleport or join is only tested.
+- An encounter is late by the ticks until the two are first in touch, by their clients' estimates.
 - Each tick of an encounter at which the two are out of touch is counted in exactly one figure: late, missed or lost touch. A tick in touch is counted in none. Printing those figures is only tested.
 - At each tick that's scored, an online player's connections, whichever end chose them, are counted once in its total and its peak, and an offline player's counts stay as they are.
 - Scoring a tick changes nothing but the score: no client, no message and no random choice.
 
 ## What's only tested
-- What joins those proofs up: that the simulator applies the script, moves the players, runs the clients and scores them in that order, gives the clients and the referee the true positions, and carries the messages. Whole runs' encounters, with their causes, and connection counts are compared with a simple model. That model takes from the simulator each tick's contacts, and the reports that each client holds.
+- What joins those proofs up: that the simulator applies the script, moves the players, runs the clients and scores them in that order, gives the clients and the referee the true positions, carries the messages, and gives each client its inbox and the lobby's pick. Whole runs' encounters, with their causes, and connection counts are compared with a simple model. That model takes from the simulator each tick's contacts, and the reports that each client holds.
 - The rest of the line's rules: the order in which new messages join it, which of them replace others, and that a message leaves as it was written. Those and the waits are compared with a simple model.
 - Which budget a player starts with, that its line is given the timeout and the client's contacts and is told of a disconnect, a budget's figures in the report, and that a budget that's never exceeded leaves the rest of a whole run's report alone.
-- That each client is given the script's cap, that players are numbered in the order in which they first joined, and that a cap that's never exceeded leaves a whole run's report alone.
+- That the clients and the referee are given the script's settings, such as the sight and the cap, that players are numbered in the order in which they first joined, and that a cap that's never exceeded leaves a whole run's report alone.
 - Turning the counts into the report: on time, late, missed or lost touch, the warmup, the table, the lists and the means.
 - Reading scripts, the network's losses and delays, the lobby, the crowds' paths, and when routine searches are due.
 - That the crowd as a whole comes together, and mends itself after losses, blackouts and disconnects. A lookout is the nearest peer that a client *knows*, and on rare occasions it hasn't been told of a nearer one, or of anyone in that sector. Coming together relies on the routine searches, even if nothing is lost.
