@@ -1,8 +1,7 @@
 # Notes
 
 ## Open questions
-- **May a cap on contacts leave out a lookout?** Taken as no. The ticket leaves out "the farthest", who are often lookouts, but it doesn't lift rule 4, which is SPEC.md's, or the second half of rule 3. So a lookout is passed over, and the next farthest goes in its place.
-- **Does a cap also spare the nearest peer in a sector that has been heard from directly, while a nearer one is only a rumor?** Taken as yes, since the rumored peer may be gone, which would leave the sector with nobody. That makes at most two in each of eight sectors, which the least cap of 16 always has room for.
+None.
 
 ## Rules that must always hold
 1. Every position other than mine is in exactly one of my sectors, even on a boundary.
@@ -20,6 +19,8 @@
 13. A budget that's never exceeded only adds its own lines to the report. With no budget, the report has none of them.
 14. No client ever has more contacts than the cap, and one that leaves anyone out has exactly that many.
 15. With no cap, or one that's never exceeded, the report is exactly the same.
+16. A cap never leaves out a lookout. The next farthest goes in its place.
+17. A cap spares a sector's nearest peer that has been heard from directly, while a nearer one is only a rumor.
 
 ## Other rules
 - A player finds its first peer through a lobby, which knows only who is online, and names one of them at random.
