@@ -363,13 +363,17 @@ test "a run's connection counts and encounters agree with a model" (
   expect results.encounters.sorted_by(each => each.pair) == expected
 }
 
-test "the figures in a report's lists add up to the ticks that each pair spent out of touch" (
+type Warmup = Int where 0 <= it < 20
+
+test "a report's figures add up to each pair's ticks out of touch, from the warmup on" (
   acts: [[Act; 3]; 20],
+  drawn: Warmup,
   seed: Int,
 ) {
   var stage = Stage { script: "timeout 5\nrecheck 4\n" }, frames = List<Frame>()
   for now, each in acts { frames.push(stage.play_tick(now, each, seed)) }
-  plan = script.parse("{stage.script}ticks {acts.size}")
+  warmup = each(0, drawn)
+  plan = script.parse("{stage.script}ticks {acts.size}\nwarmup {warmup}")
   results = run(plan, seed)
   report = summary.overview(plan, results, results.encounters.size)
   for a in 0..plan.names.size {
@@ -377,7 +381,7 @@ test "the figures in a report's lists add up to the ticks that each pair spent o
       figures = report.lines()
         .filter(line => line.contains(": p{a} and p{b},"))
         .flat_map(line => line.words().filter_map(word => word.to_int()))
-      expect figures.sum() == frames.count(
+      expect figures.sum() == frames[warmup..].count(
         frame => frame.clients_in_sight(a, b) is not none and not frame.are_in_touch(a, b)
       )
     }
