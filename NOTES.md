@@ -10,7 +10,7 @@ None.
 4. I never drop my only live contact in a sector merely because it's far away, even under a cap.
 5. A neighbor who knows that my path and another's are converging introduces us. If it has me in sight, it only does so when I greet it or my search reaches it.
 6. When I teleport, I start a fresh search, and no search goes around forever.
-7. The report's table counts every encounter once: as on time, late or missed. Each of its ticks out of touch shows in exactly one figure: late, missed or lost touch.
+7. The report's table counts every encounter that began from the warmup on once: as on time, late or missed. From the warmup on, each tick at which two players in sight are out of touch shows in exactly one figure: late, missed or lost touch. No earlier tick shows in any.
 8. A connection between two online players counts once at each of its ends, whichever of them chose it.
 9. Scoring never changes what clients do: their contacts, messages and searches.
 10. No player sends more than its budget in a tick.

@@ -37,6 +37,8 @@ An *encounter* is a run of ticks in which two players really are in sight of eac
 
 An encounter is listed under *lost touch* if the two were in touch, and at a later tick of it weren't. Its figure adds up all such ticks, however many gaps there were. It still counts once in the table, as on time or late. Each list has the largest figure first, and `--top` sets how many it shows.
 
+An encounter that began before the `warmup` stays out of the table and the late and missed lists. Each of its ticks out of touch, from the warmup's own tick on, counts as lost touch, even if the two were never in touch. It's listed with its real first tick and cause.
+
 A player's *connections* at a tick are its own contacts, together with every online player who has it as a contact. A peer who is both counts once. Every mean and peak uses that count, but `ends with` and `ends alone` speak only of the contacts that the player chose.
 
 With no file, the script is read from standard input. The same script and seed give the same report. The exit code is 1 for a mistake in the script, 2 for a wrong option or an unreadable file, and 3 if output was lost.
@@ -55,7 +57,7 @@ Each line is a setting or an event, and `#` starts a comment. A line ends with a
 | Setting, with its default | Meaning |
 |-|-|
 | `ticks 100` | The length of the run, which starts at tick 0 |
-| `warmup 0` | Encounters that begin before this tick are left out of the report, and earlier ticks are left out of a budget's figures, apart from `Unsent` |
+| `warmup 0` | Encounters that begin before this tick count only for lost touch from then on, and earlier ticks are left out of a budget's figures, apart from `Unsent` |
 | `sight 100` | How far a player sees |
 | `lookahead 15` | How many ticks before they meet two players are introduced |
 | `latency 1 2` | The least and the most ticks that a message takes |
@@ -145,7 +147,7 @@ To find how little upload a script can live on, try several budgets on it:
 - No event changes a player's budget but a `budget` event for that player.
 - At each tick, the *referee*, which keeps the score, counts every pair in sight once, and no other pair. It carries on the pair's encounter from the tick before, or else starts one. A player who has just joined starts new ones, and no encounter is dropped. Whether an encounter is by walk, teleport or join is only tested.
 - An encounter is late by the ticks until the two are first in touch, by their clients' estimates.
-- Each tick of an encounter at which the two are out of touch is counted in exactly one figure: late, missed or lost touch. A tick in touch is counted in none. Printing those figures is only tested.
+- From the warmup on, each tick of an encounter at which the two are out of touch is counted in exactly one figure: late, missed or lost touch. It's lost touch if the encounter began before the warmup. An earlier tick, or one in touch, is counted in none. Choosing the encounters for each list, and printing their figures, is only tested.
 - At each tick that's scored, an online player's connections, whichever end chose them, are counted once in its total and its peak, and an offline player's counts stay as they are.
 - Scoring a tick changes nothing but the score: no client, no message and no random choice.
 
@@ -153,8 +155,8 @@ To find how little upload a script can live on, try several budgets on it:
 - What joins those proofs up: that the simulator applies the script, moves the players, runs the clients and scores them in that order, gives the clients and the referee the true positions, carries the messages, and gives each client its inbox and the lobby's pick. Whole runs' encounters, with their causes, and connection counts are compared with a simple model. That model takes from the simulator each tick's contacts, and the reports that each client holds.
 - The rest of the line's rules: the order in which new messages join it, which of them replace others, and that a message leaves as it was written. Those and the waits are compared with a simple model.
 - Which budget a player starts with, that its line is given the timeout and the client's contacts and is told of a disconnect, a budget's figures in the report, and that a budget that's never exceeded leaves the rest of a whole run's report alone.
-- That the clients and the referee are given the script's settings, such as the sight and the cap, that players are numbered in the order in which they first joined, and that a cap that's never exceeded leaves a whole run's report alone.
-- Turning the counts into the report: on time, late, missed or lost touch, the warmup, the table, the lists and the means.
+- That the clients and the referee are given the script's settings, such as the sight, the cap and the warmup, that players are numbered in the order in which they first joined, and that a cap that's never exceeded leaves a whole run's report alone.
+- Turning the counts into the report: on time, late, missed or lost touch, which encounters the warmup keeps out, the table, the lists and the means.
 - Reading scripts, the network's losses and delays, the lobby, the crowds' paths, and when routine searches are due.
 - That the crowd as a whole comes together, and mends itself after losses, blackouts and disconnects. A lookout is the nearest peer that a client *knows*, and on rare occasions it hasn't been told of a nearer one, or of anyone in that sector. Coming together relies on the routine searches, even if nothing is lost.
 

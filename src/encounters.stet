@@ -11,7 +11,9 @@ pub data Presence { player: PlayerId, position: Point, arrival: Arrival }
 // The lower id is first.
 pub type Pair = (PlayerId, PlayerId)
 
-// An unbroken run of ticks in which two players are online and in sight of each other.
+// An unbroken run of ticks in which two players are online and in sight of each other. One that
+// began before the warmup isn't reported as late or missed. So its `lapsed` is instead all of its
+// ticks out of touch from the warmup on, even if the two were never in touch.
 pub data Encounter {
   pair: Pair,
   cause: Arrival,
@@ -29,17 +31,23 @@ pub fn Encounter.outcome(self) -> Outcome {
 }
 
 // All the ticks that the report's lists show for it.
-pub spec fn Encounter.ticks_listed(self) -> Int { (@delay else @ticks) + @lapsed }
+pub spec fn Encounter.ticks_listed(self, warmup: Tick) -> Int {
+  if @start < warmup { @lapsed } else { (@delay else @ticks) + @lapsed }
+}
 
 pub type Referee {
   sight: Distance,
+  pub readonly warmup: Tick,
   pub readonly encounters: List<Encounter> = [],
   ongoing: Map<Pair, Size> = Map(),  // Positions in `encounters`.
 }
   claim every pair, at in @ongoing { at < @encounters.size and @encounters[at].pair == pair }
   claim every each in @encounters {
     each.ticks > 0
-      and if each.delay is some(delay) {
+      and if each.start < @warmup {
+        0 <= (each.delay else 0) < each.ticks
+          and 0 <= each.lapsed <= max(each.start + each.ticks - @warmup, 0)
+      } else if each.delay is some(delay) {
         delay >= 0 and each.lapsed >= 0 and delay + each.lapsed < each.ticks
       } else {
         each.lapsed == 0
@@ -60,10 +68,10 @@ spec fn carries_on(before: Encounter, after: Encounter) -> Bool {
     and (before.delay is none or after.delay == before.delay)
 }
 
-pub fn Referee.new(sight: Distance) -> Referee {
+pub fn Referee.new(sight: Distance, warmup: Tick) -> Referee {
   claim result.is_ready_for(0)
 
-  Referee { sight }
+  Referee { sight, warmup }
 }
 
 spec fn are_in_sight(a: Presence, b: Presence, sight: Distance) -> Bool {
@@ -110,7 +118,7 @@ pub spec fn restarts(before: Referee, after: Referee, pair: Pair) -> Bool {
 
 // Whether the pair has an encounter that includes `now`. It's the one that the pair had at the last
 // tick, if there was one. Its delay ends when the two are first in touch, and each later tick at
-// which they aren't has lapsed.
+// which they aren't has lapsed. If it began before the warmup, ticks lapse from the warmup on.
 spec fn counts(
   before: Referee,
   ongoing: Map<Pair, Size>,
@@ -128,11 +136,12 @@ spec fn counts(
     none
   }
 
+  can_lapse = now >= before.warmup and (each.start < before.warmup or earlier is not none)
   each.start + each.ticks == now + 1
     and (if before.ongoing.get(pair) is some(was) {
       at == was
         and each.lapsed
-          == before.encounters[was].lapsed + if earlier is none or is_in_touch { 0 } else { 1 }
+          == before.encounters[was].lapsed + if can_lapse and not is_in_touch { 1 } else { 0 }
     } else {
       at >= before.encounters.size and each.start == now and each.lapsed == 0
     })
@@ -213,7 +222,8 @@ pub fn Referee.observe(
     edit encounter = @encounters[at]
     is_in_touch = sees(pair.0, pair.1) and sees(pair.1, pair.0)
     if is_in_touch and encounter.delay is none { encounter.delay = encounter.ticks }
-    if not is_in_touch and encounter.delay is not none { encounter.lapsed += 1 }
+    can_lapse = if encounter.start < @warmup { now >= @warmup } else { encounter.delay is not none }
+    if can_lapse and not is_in_touch { encounter.lapsed += 1 }
     encounter.ticks += 1
   }
 

@@ -5,8 +5,8 @@ data State { is_online: Bool, x: Small, y: Small, arrival: Arrival, sees: [Bool;
 
 type Frame = [State; 3]
 
-fn observed(frames: [Frame]) -> List<Encounter> {
-  var referee = Referee(2)
+fn observed(frames: [Frame], warmup: Tick) -> List<Encounter> {
+  var referee = Referee(2, warmup)
   for now, frame in frames {
     var online = List<Presence>()
     for player, state in frame {
@@ -27,7 +27,7 @@ fn can_see(a: State, b: State) -> Bool {
 }
 
 // One pair's encounters, found by looking at the whole history at once.
-fn modeled(frames: [Frame], a: PlayerId, b: PlayerId) -> List<Encounter> {
+fn modeled(frames: [Frame], warmup: Tick, a: PlayerId, b: PlayerId) -> List<Encounter> {
   var found = List<Encounter>()
   seen = frames.map(frame => can_see(frame[a], frame[b]))
   for start, first in frames {
@@ -36,7 +36,8 @@ fn modeled(frames: [Frame], a: PlayerId, b: PlayerId) -> List<Encounter> {
     during = frames[start..start + ticks]
     in_touch = during.map(frame => frame[a].sees[b] and frame[b].sees[a])
     delay = in_touch.find(true)
-    lapsed = in_touch[delay else ticks..].count(each => not each)
+    counted_from = if start < warmup { min(warmup - start, ticks) } else { delay else ticks }
+    lapsed = in_touch[counted_from..].count(each => not each)
     both = [first[a].arrival, first[b].arrival]
     cause: Arrival = if both.has(:join) {
       :join
@@ -53,12 +54,13 @@ fn modeled(frames: [Frame], a: PlayerId, b: PlayerId) -> List<Encounter> {
 }
 
 test "every encounter is counted once, as a simple model counts it" (frames: List<Frame>) {
-  expect observed(frames).sorted_by(encounter => encounter.pair)
-    == modeled(frames, 0, 1) + modeled(frames, 0, 2) + modeled(frames, 1, 2)
+  warmup = each(0, 1, 2, 5)
+  expect observed(frames, warmup).sorted_by(encounter => encounter.pair)
+    == modeled(frames, warmup, 0, 1) + modeled(frames, warmup, 0, 2) + modeled(frames, warmup, 1, 2)
 }
 
 test "an encounter is on time, late, or missed if only one side sees the other" {
-  var referee = Referee(5)
+  var referee = Referee(5, warmup: 0)
   online =
     [0, 1, 2].map(player => Presence { player, position: Point { x: 0, y: 0 }, arrival: :walk })
   referee.observe(0, online, (from, to) => from + to == 1)

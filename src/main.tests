@@ -370,7 +370,7 @@ test "a player who is over budget still serves its far contact" with scenarios {
     """
   expect_report("--players", input, """
     6 players, 60 ticks
-    Encounters that began before tick 20 are left out.
+    Encounters that began before tick 20 count only for lost touch from then on.
 
     Encounters      total   on time      late    missed mean late
     by walk             0         0         0         0         -
@@ -518,7 +518,7 @@ test "a crowd that's over budget is listed up to --top" with scenarios {
     """
   expect_report("--top 2 --seed 3", input, """
     20 players, 120 ticks
-    Encounters that began before tick 40 are left out.
+    Encounters that began before tick 40 count only for lost touch from then on.
 
     Encounters      total   on time      late    missed mean late
     by walk            69        58        10         1       4.1
@@ -533,8 +533,10 @@ test "a crowd that's over budget is listed up to --top" with scenarios {
     Missed encounters: 1
       tick 43: fan2 and fan16, by walk, in sight for 5 ticks
 
-    Lost touch: 1
-      tick 53: fan9 and fan18, by walk, out of touch for 1 tick
+    Lost touch: 12
+      tick 0: fan11 and fan16, by join, out of touch for 19 ticks
+      tick 17: fan15 and fan16, by walk, out of touch for 18 ticks
+      and 10 more
 
     Connections per player: mean 6.8, peak 15 (fan13)
     Messages: 8696 sent, 821 lost

@@ -25,7 +25,7 @@ pub data Settings {
   rules: Rules = Rules {},
   latency: Latency = Latency {},
   ticks: Tick = 100,
-  warmup: Tick = 0,  // Encounters that start before this tick are left out of the results.
+  warmup: Tick = 0,  // No earlier tick counts as late, missed or lost touch.
   seed: Int = 1,
   budget: Budget? = none,  // For each player who hasn't been given its own.
 }

@@ -32,7 +32,8 @@ pub data Load {
 pub data Uploads { replaced: Int, dropped: Int, waiting: Int, loads: List<Load> }
 
 pub data Results {
-  encounters: List<Encounter>,
+  encounters: List<Encounter>,         // Those that began from the warmup on.
+  carried_over: List<Encounter> = [],  // Earlier ones that have been out of touch since then.
   connections: List<Connections>,
   messages_sent: Int,
   messages_lost: Int,
@@ -66,7 +67,7 @@ fn World.new(plan: Script, seed: Int) -> World {
     network: Network(plan.names.size, plan.settings.latency, random.stream(seed, 0)),
     lobby: Lobby(random.stream(seed, 1)),
     crowd_rng: random.stream(seed, 2),
-    referee: Referee(plan.settings.rules.sight),
+    referee: Referee(plan.settings.rules.sight, plan.settings.warmup),
     connections: List.filled(plan.names.size, Connections {}),
     loads: List.filled(plan.names.size, Load {}),
   }
@@ -311,16 +312,17 @@ fn World.keep_score(edit self, now: Tick) {
     }
   }
 
-  // Each tick out of touch shows in exactly one figure, and a tick in touch shows in none.
+  // From the warmup on, each tick out of touch shows in exactly one figure. No other tick shows.
   claim every pair: Pair {
     if @referee.current(pair) is some(each) {
       earlier = if each.start < now and (old @referee).current(pair) is some(was) {
-        was.ticks_listed()
+        was.ticks_listed(@referee.warmup)
       } else {
         0
       }
 
-      each.ticks_listed() == earlier + if @are_in_touch(pair) { 0 } else { 1 }
+      each.ticks_listed(@referee.warmup)
+        == earlier + if now < @referee.warmup or @are_in_touch(pair) { 0 } else { 1 }
     }
   }
 
@@ -411,8 +413,10 @@ pub fn run(plan: Script, seed: Int) -> Results {
     world.connections[id].at_end = player.client.contacts.keys().sorted()
   }
 
+  warmup = plan.settings.warmup
   Results {
-    encounters: world.referee.encounters.filter(each => each.start >= plan.settings.warmup),
+    encounters: world.referee.encounters.filter(each => each.start >= warmup),
+    carried_over: world.referee.encounters.filter(each => each.start < warmup and each.lapsed > 0),
     connections: world.connections,
     messages_sent: world.network.sent,
     messages_lost: world.network.lost,

@@ -134,10 +134,14 @@ test "the warmup leaves out only the encounters that began before its end" {
   expect played(text, 1).encounters.map(each => each.pair) == [(0, 2), (1, 2)]
 }
 
-test "touch that's lost after the warmup is left out if the encounter began before its end" {
+test "touch that's lost after the warmup counts, even if the encounter began before its end" {
   text = "warmup 5\nlatency 1 1\n0 join a 0 0\n4 join b 0 0\n5 join c 0 0\n30 loss 100"
   expect played(text, 1).encounters.map(each => (each.pair, each.lapsed))
     == [((0, 2), 50), ((1, 2), 50)]
+
+  // These two are first in touch at tick 6, so tick 5 counts as well.
+  expect played(text, 1).carried_over.map(each => (each.pair, each.delay, each.lapsed))
+    == [((0, 1), 2, 51)]
 }
 
 const settled_crowd = "ticks 200\nwarmup 50\n0 crowd fan 50 0 0 300 4\n"
@@ -375,7 +379,7 @@ test "a report's figures add up to each pair's ticks out of touch, from the warm
   warmup = each(0, drawn)
   plan = script.parse("{stage.script}ticks {acts.size}\nwarmup {warmup}")
   results = run(plan, seed)
-  report = summary.overview(plan, results, results.encounters.size)
+  report = summary.overview(plan, results, results.encounters.size + results.carried_over.size)
   for a in 0..plan.names.size {
     for b in a + 1..plan.names.size {
       figures = report.lines()

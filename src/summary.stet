@@ -11,12 +11,13 @@ pub fn overview(plan: Script, results: Results, top: Size) -> Text {
   missed = results.encounters
     .filter(each => each.outcome() is :missed)
     .sorted_by(each => (-each.ticks, each.start, each.pair))
-  lost_touch = results.encounters
+  lost_touch = (results.encounters + results.carried_over)
     .filter(each => each.lapsed > 0)
     .sorted_by(each => (-each.lapsed, each.start, each.pair))
   var text = "{plan.names.size.with_noun("player", "players")}, {ticks(plan.settings.ticks)}\n"
-  if plan.settings.warmup > 0 {
-    text += "Encounters that began before tick {plan.settings.warmup} are left out.\n"
+  warmup = plan.settings.warmup
+  if warmup > 0 {
+    text += "Encounters that began before tick {warmup} count only for lost touch from then on.\n"
   }
 
   text += "\n{encounter_table(results.encounters)}"

@@ -61,7 +61,7 @@ test "the worst come first, and the means go by the ticks for which players were
 
   expect report_of(found, connections, 2) == """
     3 players, 100 ticks
-    Encounters that began before tick 2 are left out.
+    Encounters that began before tick 2 count only for lost touch from then on.
 
     Encounters      total   on time      late    missed mean late
     by walk             4         1         2         1       2.5
