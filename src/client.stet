@@ -343,6 +343,15 @@ pub spec fn Client.knows_same_as(self, other: Client) -> Bool {
 pub fn Client.is_search_due(self) -> Bool {
   claim if @is_fresh() { result }
 
+  // Nothing makes a client wait longer than `recheck`. Being alone only ever hastens a search.
+  claim if @last_search is some(last) {
+    if 0 < @rules.recheck <= @known.now - last {
+      result
+    } else {
+      result == (@contacts.is_empty() and @known.now - last >= @rules.timeout / 4)
+    }
+  }
+
   waited = @known.now - (@last_search else return true)
   if @contacts.is_empty() { return waited >= @rules.timeout / 4 }
 
