@@ -21,6 +21,7 @@ None.
 15. With no cap, or one that's never exceeded, the report is exactly the same.
 16. A cap never leaves out a lookout. The next farthest goes in its place.
 17. A cap spares a sector's nearest peer that has been heard from directly, while a nearer one is only a rumor.
+18. Being alone never makes a client wait longer to search.
 
 ## Other rules
 - A player finds its first peer through a lobby, which knows only who is online, and names one of them at random.
@@ -35,7 +36,7 @@ None.
 - A search is no sign that its sender can be reached, even at its first hop, so it counts as secondhand.
 - A converging peer is known from its introduction, but only becomes a contact once it's thought to be in sight, or is a lookout.
 - Of two peers equally near in a sector, one is the lookout. If both were chosen and a cap spares just one, it's one who has been heard from directly, and then the one who first joined sooner.
-- A client with no contacts searches every quarter of the timeout.
+- A client with no contacts searches once a quarter of the timeout, rounded down, or `recheck` ticks have passed since its last search, whichever comes sooner. With `recheck 0`, it goes by the quarter alone.
 - The lobby answers at once, loses nothing, and knows of a disconnect at once. It names a player who has been online for longer than the asker, if there is one.
 - At each tick, players move, then that tick's events happen in the script's order, then clients act, and then encounters are scored. Events may be written in any order of time.
 - A carriage return always ends a script's line, so one between the words of a line doesn't count as a space. `0 join ann`, a carriage return and `0 0` is a mistake.

@@ -62,7 +62,7 @@ Each line is a setting or an event, and `#` starts a comment. A line ends with a
 | `lookahead 15` | How many ticks before they meet two players are introduced |
 | `latency 1 2` | The least and the most ticks that a message takes |
 | `timeout 20` | How old a peer's newest position may be before the peer is forgotten. Keep it at several times the latency |
-| `recheck 50` | The ticks between a client's routine searches. 0 turns them off |
+| `recheck 50` | The ticks between a client's routine searches. 0 turns them off. A client with no contacts waits no longer than a quarter of the timeout, even then |
 | `contacts N` | The most contacts that a client may have, at least 16. By default there's no cap |
 | `seed 1` | Decides the losses, the delays, the lobby's picks and the crowds' paths |
 | `budget N` | The most messages that each player may send in one tick. By default there's no limit. The option `--budget N` takes this setting's place |
@@ -129,6 +129,7 @@ To find how little upload a script can live on, try several budgets on it:
 - The client greets every contact with its true position, course and contacts.
 - A greeter is told of every known peer who isn't its contact yet and who, if both keep their reported courses, is in its sight now or at any tick of the lookahead. Telling it of nearer lookouts, and of nobody else, is only tested.
 - A contact who is out of sight is told, in each greeting, of every known peer who will meet it in that way.
+- A search is due once `recheck` ticks have passed since the last one, unless that's 0, so being alone never delays it. Short of a join or a teleport, it's due sooner just when the client has no contacts and a quarter of the timeout has passed.
 - A search starts at the nearest known peer and at the player whom the lobby named. At each hop it goes to the one known peer who is nearest to where the seeker was when it began, for as long as that gets it nearer, and so it can't go around forever.
 - No message can crash a client.
 
@@ -157,7 +158,7 @@ To find how little upload a script can live on, try several budgets on it:
 - Which budget a player starts with, that its line is given the timeout and the client's contacts and is told of a disconnect, a budget's figures in the report, and that a budget that's never exceeded leaves the rest of a whole run's report alone.
 - That the clients and the referee are given the script's settings, such as the sight, the cap and the warmup, that players are numbered in the order in which they first joined, and that a cap that's never exceeded leaves a whole run's report alone.
 - Turning the counts into the report: on time, late, missed or lost touch, which encounters the warmup keeps out, the table, the lists and the means.
-- Reading scripts, the network's losses and delays, the lobby, the crowds' paths, and when routine searches are due.
+- Reading scripts, the network's losses and delays, the lobby, the crowds' paths, and that a routine search starts when it's due.
 - That the crowd as a whole comes together, and mends itself after losses, blackouts and disconnects. A lookout is the nearest peer that a client *knows*, and on rare occasions it hasn't been told of a nearer one, or of anyone in that sector. Coming together relies on the routine searches, even if nothing is lost.
 
 Overflow and indexes outside the client, and that a client's clock never runs backward, are checked at run time where they aren't proved safe.

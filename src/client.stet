@@ -9,7 +9,7 @@ pub data Rules {
   sight: Distance = 100,
   lookahead: Tick = 15,  // How long before two peers meet they're introduced.
   timeout: Tick = 20,    // How old a peer's newest report may be before the peer is forgotten.
-  recheck: Tick = 50,    // How often a client that has contacts searches again. 0 is never.
+  recheck: Tick = 50,    // The ticks between routine searches. With 0, there are none.
   cap: Cap? = none,      // With none, a client may have any number of contacts.
 }
 
@@ -353,7 +353,7 @@ pub fn Client.is_search_due(self) -> Bool {
   }
 
   waited = @known.now - (@last_search else return true)
-  if @contacts.is_empty() { return waited >= @rules.timeout / 4 }
+  if @contacts.is_empty() and waited >= @rules.timeout / 4 { return true }
 
   // Groups that have lost touch have no neighbor in common, so only a search can join them again.
   @rules.recheck > 0 and waited >= @rules.recheck
