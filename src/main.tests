@@ -954,3 +954,13 @@ test "with recheck 0, a client who is alone still searches" with scenarios {
     Searches: 4
     """)
 }
+
+test "a warmup that covers the whole run is a mistake" with scenarios {
+  advice = "so set 'ticks' higher"
+  with_tool(() => {
+    expect run_command("--budget 0", input: "warmup 500\n0 crowd f 10 0 0 10 0\n0 loss 100\n")
+      == CommandResult { exit_code: 1, stderr: "lookout: line 1: the last tick is 99, {advice}\n" }
+    expect run_command("", input: "warmup 5\n0 join ann 0 0\nwarmup 40\nticks 40\n")
+      == CommandResult { exit_code: 1, stderr: "lookout: line 3: the last tick is 39, {advice}\n" }
+  })
+}
