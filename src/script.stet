@@ -37,6 +37,8 @@ pub type Script {
   pub readonly names: List<Text>,
   pub readonly events: List<Event>,
 }
+  // At least one tick is scored, so no report is clean just because nothing was looked at.
+  claim @settings.warmup < @settings.ticks
 
 // Takes the place of the `budget` setting. Players' own budgets still override it.
 pub fn Script.set_budget(edit self, budget: Budget) { @settings.budget = budget }

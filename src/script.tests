@@ -123,3 +123,22 @@ test "a cap on contacts is from 16 to a billion, and by default there's none" {
   expect mistake_in("0 join ann 0 0\ncontacts {bad}")
     == "2: expected a whole number from 16 to 1000000000, but got '{bad}'"
 }
+
+type Few = Int where 1 <= it <= 4
+
+test "the last warmup is held to the last ticks, after every other mistake" (
+  settings: List<(Bool, Few)>,
+) {
+  text =
+    settings.map(((is_warmup, n)) => "{if is_warmup { "warmup" } else { "ticks" }} {n}\n").join("")
+  ticks = settings.last_where(each => not each.0)?.1 else 100
+  expect mistake_in(text)
+    == if settings.find_last_where(each => each.0) is some(at) and settings[at].1 >= ticks {
+      "{at + 1}: the last tick is {ticks - 1}, so set 'ticks' higher"
+    } else {
+      "none"
+    }
+
+  other = each("sight", "0 disconnect ann", "100 loss 5")
+  expect mistake_in(text + other).starts_with("{settings.size + 1}: ")
+}
