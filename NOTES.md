@@ -42,6 +42,7 @@ None.
 - A carriage return always ends a script's line, so one between the words of a line doesn't count as a space. `0 join ann`, a carriage return and `0 0` is a mistake.
 - A setting applies to the whole run, wherever it's written. If it's repeated, the last one counts.
 - An event after the last tick, a join by a player who is online, and any other event for one who isn't, are mistakes.
+- A warmup after the last tick is a mistake, at the line of the last `warmup`. Any other mistake in the script is reported first.
 - A teleport ends a scripted walk. A crowd's member who teleports heads back toward its square, and one who is told to `walk` stops wandering.
 - A player who joins again remembers nobody, and its link keeps its loss.
 - A message's loss is decided when it's sent. One that arrives for an offline player is dropped, and isn't counted as lost.

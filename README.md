@@ -57,7 +57,7 @@ Each line is a setting or an event, and `#` starts a comment. A line ends with a
 | Setting, with its default | Meaning |
 |-|-|
 | `ticks 100` | The length of the run, which starts at tick 0 |
-| `warmup 0` | Encounters that begin before this tick count only for lost touch from then on, and earlier ticks are left out of a budget's figures, apart from `Unsent` |
+| `warmup 0` | Encounters that begin before this tick count only for lost touch from then on, and earlier ticks are left out of a budget's figures, apart from `Unsent`. It can't be after the last tick |
 | `sight 100` | How far a player sees |
 | `lookahead 15` | How many ticks before they meet two players are introduced |
 | `latency 1 2` | The least and the most ticks that a message takes |
@@ -142,6 +142,7 @@ To find how little upload a script can live on, try several budgets on it:
 - Nothing overtakes a waiting message, unless a join or a teleport started a search at this tick. Then just as many messages get ahead as that search has. That they're the search's own is only tested.
 
 **For the simulator:**
+- No script is accepted whose warmup is after its last tick.
 - A join or a teleport makes a search due, and no other event but a disconnect takes that back. When the clients next act, that search is started and handed to the player's line.
 - Applying an event changes nothing that a client knows, unless it's that player's own join or disconnect. So a teleport doesn't make it forget anyone.
 - In its turn, a client greets its contacts and answers each message in the inbox that it's given, and all of that is handed to its line. All that leaves the line is handed to the network, which counts no more as sent than the player's budget.

@@ -66,6 +66,12 @@ fn Line.percent(self, word: Str) -> Percent { @int(word, 0, 100) }
 fn Line.budget(self, word: Str) -> Budget { @int(word, 0, uplink.max_budget) }
 fn Line.cap(self, word: Str) -> Cap { @int(word, contacts.min_cap, contacts.max_cap) }
 
+fn Settings.check_in_run(self, tick: Tick, line: Int) {
+  if tick >= @ticks {
+    fail Mistake { line, message: "the last tick is {@ticks - 1}, so set 'ticks' higher" }
+  }
+}
+
 fn Settings.read(edit self, line: Line) {
   match line.words {
     ["sight", units] => @rules.sight = line.distance(units)
@@ -160,23 +166,22 @@ table usage(verb: Str) -> Str {
 }
 
 pub fn parse(text: Str) -> Script {
-  var settings = Settings {}, timed = List<(Tick, Line)>()
+  var settings = Settings {}, timed = List<(Tick, Line)>(), warmup_line = 0
   with_line_feeds = text.replace("\r\n", "\n").replace("\r", "\n")
   for index, raw in with_line_feeds.trim_prefix("\u{feff}").lines() {
     line = Line { number: index + 1, words: raw.cut('#').0.words().list() }
     first = line.words.first() else continue
+    if first == "warmup" { warmup_line = line.number }
     if first[0].is_letter() { settings.read(line) } else { timed.push((line.ticks(first), line)) }
   }
 
   timed.sort_by(((tick, _)) => tick)
   var timeline = Timeline {}
   for (tick, line) in timed {
-    if tick >= settings.ticks {
-      fail line.mistake("the last tick is {settings.ticks - 1}, so set 'ticks' higher")
-    }
-
+    settings.check_in_run(tick, line.number)
     for action in timeline.actions(line) { timeline.events.push(Event { tick, action }) }
   }
 
+  settings.check_in_run(settings.warmup, warmup_line)
   Script { settings, names: timeline.is_online.keys(), events: timeline.events }
 }

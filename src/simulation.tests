@@ -227,7 +227,7 @@ test "a crowd's member who teleports heads back toward its square" {
 
 test "the warmup leaves the counts of connections, messages and searches alone" (seed: Int) {
   whole = played("{head_on}\n0 loss 10", seed)
-  expect played("{head_on}\n0 loss 10\nwarmup 100", seed) == Results { ..whole, encounters: [] }
+  expect played("{head_on}\n0 loss 10\nwarmup 99", seed) == Results { ..whole, encounters: [] }
 }
 
 // A model of a whole run's results. It moves the players itself, and only asks the simulator for
@@ -500,8 +500,19 @@ test "the loads add up to what the network carried, and the warmup changes only 
   expect whole.loads().map(load => load.ticks) == whole.connections.map(each => each.ticks)
   expect whole.loads().all(load => load.peak <= budget)
 
-  uploads = whole.uploads.map(its => Uploads { ..its, loads: its.loads.map(_ => Load {}) })
-  expect played("{text}warmup 20", seed) == Results { ..whole, encounters: [], uploads }
+  last = played("{text}warmup 19", seed)
+  for id, load in last.loads() {
+    expect load.ticks == if whole.connections[id].at_end is none { 0 } else { 1 }
+    expect load == Load {}
+      or (load.ticks == 1 and load.total == load.peak and load.ticks_behind <= 1)
+  }
+
+  expect last == Results {
+    ..whole,
+    encounters: whole.encounters.filter(each => each.start == 19),
+    carried_over: last.carried_over,
+    uploads: whole.uploads.map(its => Uploads { ..its, loads: last.loads() }),
+  }
 }
 
 test "under a cap, a crowd on one spot keeps a player who walks off, and sees it coming back" {
