@@ -44,4 +44,44 @@ Messages: 407996 sent, 0 lost
 Searches: 8000
 END
 
+# Players may leave in any of these ways. Whatever the others do afterwards, the time for both is no
+# more than the times for each.
+printf '0 crowd gone 200000 0 0 1000 0\n0 disconnect gone*\n' > at_once
+printf '0 crowd gone 1000 0 0 0 0\n1 disconnect gone*\n' > all_in_sight
+printf '0 crowd gone 3000 0 0 9000 5\n0 budget gone* 1\n30 disconnect gone*\n' > over_budget
+awk 'BEGIN {
+  for (t = 0; t < 90; t++) {
+    print t, "crowd gone" t "_ 200 0 0 1000000 0"
+    print t + 1, "disconnect gone" t "_*"
+  }
+}' > in_parties
+awk 'BEGIN {
+  srand(1)
+  print "ticks 100000\ntimeout 4"
+  for (t = 100; t < 100000; t += 5) {
+    who = "stay" (1 + int(3 * rand())); n = int(101 * rand()); kind = int(5 * rand())
+    if (kind == 0) print t, "walk", who "*", n % 3 - 1, 0
+    if (kind == 1) print t, "teleport", who "*", 2 * n, 0
+    if (kind == 2) print t, "loss", who "*", n
+    if (kind == 3) print t, "budget", who "*", n % 5
+    if (kind == 4) print t, "disconnect", who "*\n" t, "join", who, n, 0
+  }
+}' > drawn
+stayers='0 crowd stay 3 0 0 10 1'
+echo "$stayers" | cat - drawn > later
+later=$(play later)
+for way in at_once all_in_sight over_budget in_parties; do
+  echo "$stayers" | cat - $way > earlier
+  cat earlier drawn > both
+  earlier=$(play earlier)
+  both=$(play both)
+  expect_about "drawn events, after players left $way" "$both" $((earlier + later))
+done
+
+# Nor does each player who leaves make it slower for the next to leave.
+sed s/200000/20000/ at_once > tenth
+whole=$(play at_once)
+tenth=$(play tenth)
+expect_about "a crowd that leaves at once" "$whole" $((10 * tenth))
+
 exit $failed
