@@ -43,10 +43,13 @@ pub fn Network.send(edit self, now: Tick, from: PlayerId, take envelopes: List<E
 
 fn Network.drops(edit self, loss: Percent) -> Bool { loss > 0 and @rng.below(100) < loss }
 
-// Each player's inbox for this tick.
-pub fn Network.deliver(edit self, now: Tick) -> List<List<Message>> {
-  var inboxes = List.filled(@link_loss.size, List<Message>())
+// This tick's inbox for each player who gets anything.
+pub fn Network.deliver(edit self, now: Tick) -> Map<PlayerId, List<Message>> {
+  var inboxes = Map<PlayerId, List<Message>>()
   arrived = @by_arrival.swap_remove(now) else return inboxes
-  for envelope in take arrived { inboxes[envelope.to].push(envelope.message) }
+  for envelope in take arrived {
+    inboxes.get_or_insert(envelope.to, []).push(envelope.message)
+  }
+
   inboxes
 }

@@ -6,7 +6,7 @@ fn arrivals(edit network: Network, from: PlayerId, to: PlayerId) -> List<Int> {
   report = Report { player: from, tick: 0, motion: Motion { position: Point { x: 0, y: 0 } } }
   network.send(0, from, List.filled(1000, Envelope { to, message: :reply(report, []) }))
   var counts = List<Int>()
-  for now in 0..=5 { counts.push(network.deliver(now)[to].size) }
+  for now in 0..=5 { counts.push(network.deliver(now).get(to)?.size else 0) }
   counts
 }
 

@@ -214,11 +214,10 @@ fn World.run_clients(edit self, now: Tick) {
     if @online.has(id) and before.budget is some(most) { @uplinks[id].last_sent <= most }
   }
 
-  inboxes = @network.deliver(now)
+  var inboxes = @network.deliver(now)
   for id, edit player in @online {
-    if player.act(id, now, inboxes[id], edit @uplinks[id], edit @network, edit @lobby) {
-      @searches += 1
-    }
+    inbox = inboxes.swap_remove(id) else []
+    if player.act(id, now, inbox, edit @uplinks[id], edit @network, edit @lobby) { @searches += 1 }
   }
 }
 
@@ -233,36 +232,29 @@ spec fn connection_count(online: Map<PlayerId, Player>, id: PlayerId) -> Int {
   player.client.contacts.size + online.count((other, peer) => is_watcher(other, peer, id, player))
 }
 
-// For each player, the connections that only the other end chose.
-fn count_watchers(online: Map<PlayerId, Player>, players: Size) -> List<Int> {
-  claim result.size == players
+// For each player, the connections that only the other end chose, if there are any.
+fn count_watchers(online: Map<PlayerId, Player>) -> Map<PlayerId, Int> {
   claim every id, player in online {
-    if id < players {
-      player.client.contacts.size + result[id] == connection_count(online, id)
-    }
+    player.client.contacts.size + (result.get(id) else 0) == connection_count(online, id)
   }
 
-  var watchers = List.filled(players, 0)
+  var watchers = Map<PlayerId, Int>()
   for peer_id, peer in online {
     invariant every id, player in online {
-      if id < players {
-        watchers[id]
-            + _rest.entry_list().count(entry => is_watcher(entry.key, entry.value, id, player))
-          == online.count((other, its) => is_watcher(other, its, id, player))
-      }
+      (watchers.get(id) else 0)
+          + _rest.entry_list().count(entry => is_watcher(entry.key, entry.value, id, player))
+        == online.count((other, its) => is_watcher(other, its, id, player))
     }
 
     spec before = watchers
     for contact in peer.client.contacts {
       invariant every id, player in online {
-        if id < players {
-          watchers[id] - before[id]
-            == if is_watcher(peer_id, peer, id, player) and not _rest.has(id) { 1 } else { 0 }
-        }
+        (watchers.get(id) else 0) - (before.get(id) else 0)
+          == if is_watcher(peer_id, peer, id, player) and not _rest.has(id) { 1 } else { 0 }
       }
 
       if online.get(contact) is some(watched) and not watched.client.contacts.has(peer_id) {
-        watchers[contact] += 1
+        watchers.increment(contact)
       }
     }
   }
@@ -346,7 +338,7 @@ fn World.keep_score(edit self, now: Tick) {
   // A player may have left and joined again since the last tick.
   @referee.end_encounters(id => @online.get(id) is some(player) and player.arrival is :join)
   @referee.observe(now, present, (from, to) => @online[from].client.sees(to))
-  watchers = count_watchers(@online, @connections.size)
+  watchers = count_watchers(@online)
   for id, player in @online {
     invariant every other, before in old @connections {
       if @online.has(other) and not _rest.has(other) {
@@ -356,7 +348,7 @@ fn World.keep_score(edit self, now: Tick) {
       }
     }
 
-    count = player.client.contacts.size + watchers[id]
+    count = player.client.contacts.size + (watchers.get(id) else 0)
     edit counts = @connections[id]
     counts.ticks += 1
     counts.total += count
