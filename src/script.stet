@@ -1,4 +1,5 @@
 // Reads a script of settings and timed events. README.md gives the format.
+import sorted { SortedMap }
 import ./client { Rules }
 import ./contacts { Cap }
 import ./geometry { Coordinate, Distance, Point, Tick, Velocity, world_edge }
@@ -93,30 +94,32 @@ fn Settings.read(edit self, line: Line) {
   }
 }
 
-// The events so far, and who is online after them. A player's id is its position in `is_online`.
-type Timeline { is_online: Map<Text, Bool> = Map(), events: List<Event> = [] }
+// The events so far, and who is online after them. A player's id is its position in `names`.
+type Timeline {
+  names: Set<Text> = Set(),
+  online: SortedMap<Text, PlayerId> = SortedMap(),
+  events: List<Event> = [],
+}
 
 fn Timeline.bring_online(edit self, line: Line, name: Str) -> PlayerId {
   if not name.bytes.all(c => c.is_letter() or c.is_digit() or c is '_' | '-') {
     fail line.mistake("a name has only ASCII letters, digits, _ and -, but got '{name}'")
   }
 
-  if @is_online.put(name, true) == true { fail line.mistake("{name} is already online") }
-  @is_online.position(name) else panic("the name was just added")
+  @names.add(name)
+  player = @names.position(name) else panic("the name was just added")
+  if @online.put(name, player) is not none { fail line.mistake("{name} is already online") }
+  player
 }
 
 // A name that ends with * stands for everyone online whose name starts that way.
 fn Timeline.find_online(self, line: Line, name: Str) -> List<PlayerId> {
   if name.strip_suffix("*") is some(prefix) {
-    var found = List<PlayerId>()
-    for player, entry in @is_online.entry_list() {
-      if entry.value and entry.key.starts_with(prefix) { found.push(player) }
-    }
-
-    if not found.is_empty() { return found }
+    found = sorted.with_prefix(@online.iter(), prefix).map((_, player) => player)
+    if not found.is_empty() { return found.sorted() }
   }
 
-  if @is_online.position(name) is some(player) and @is_online[name] { return [player] }
+  if @online.get(name) is some(player) { return [player] }
   fail line.mistake("{name} isn't online at that tick")
 }
 
@@ -142,7 +145,7 @@ fn Timeline.actions(edit self, line: Line) -> List<Action> {
       @find_online(line, name).map(player => Action.teleport(player, line.point(x, y)))
     ["disconnect", name] => {
       players = @find_online(line, name)
-      for player in players { @is_online.value_at(player) = false }
+      for player in players { _ = @online.remove(@names.key_at(player)) }
       players.map(player => Action.disconnect(player))
     }
     ["loss", name, percent] =>
@@ -183,5 +186,5 @@ pub fn parse(text: Str) -> Script {
   }
 
   settings.check_in_run(settings.warmup, warmup_line)
-  Script { settings, names: timeline.is_online.keys(), events: timeline.events }
+  Script { settings, names: timeline.names.keys(), events: timeline.events }
 }
