@@ -14,12 +14,14 @@ pub type Network {
   pub loss: Percent = 0,
   link_loss: List<Percent>,  // What each player's own link loses as well, in both directions.
   by_arrival: Map<Int, List<Envelope>> = Map(),
+  inboxes: List<List<Message>>,
+  recipients: List<PlayerId> = [],  // Everyone else's inbox is empty, and costs a tick nothing.
   pub readonly sent: Int = 0,
   pub readonly lost: Int = 0,
 }
 
 pub fn Network.new(players: Size, latency: Latency, rng: random.Rng) -> Network {
-  Network { latency, rng, link_loss: List.filled(players, 0) }
+  Network { latency, rng, link_loss: List.filled(players, 0), inboxes: List.filled(players, []) }
 }
 
 pub fn Network.set_link_loss(edit self, player: PlayerId, loss: Percent) {
@@ -43,13 +45,16 @@ pub fn Network.send(edit self, now: Tick, from: PlayerId, take envelopes: List<E
 
 fn Network.drops(edit self, loss: Percent) -> Bool { loss > 0 and @rng.below(100) < loss }
 
-// This tick's inbox for each player who gets anything.
-pub fn Network.deliver(edit self, now: Tick) -> Map<PlayerId, List<Message>> {
-  var inboxes = Map<PlayerId, List<Message>>()
-  arrived = @by_arrival.swap_remove(now) else return inboxes
+// Puts what arrives at this tick in the players' inboxes, and drops whatever they left there.
+pub fn Network.deliver(edit self, now: Tick) {
+  for player in replace(edit @recipients, []) { @inboxes[player] = [] }
+  arrived = @by_arrival.swap_remove(now) else return
   for envelope in take arrived {
-    inboxes.get_or_insert(envelope.to, []).push(envelope.message)
+    if @inboxes[envelope.to].is_empty() { @recipients.push(envelope.to) }
+    @inboxes[envelope.to].push(envelope.message)
   }
+}
 
-  inboxes
+pub fn Network.take_inbox(edit self, player: PlayerId) -> List<Message> {
+  replace(edit @inboxes[player], [])
 }

@@ -6,7 +6,11 @@ fn arrivals(edit network: Network, from: PlayerId, to: PlayerId) -> List<Int> {
   report = Report { player: from, tick: 0, motion: Motion { position: Point { x: 0, y: 0 } } }
   network.send(0, from, List.filled(1000, Envelope { to, message: :reply(report, []) }))
   var counts = List<Int>()
-  for now in 0..=5 { counts.push(network.deliver(now).get(to)?.size else 0) }
+  for now in 0..=5 {
+    network.deliver(now)
+    counts.push(network.take_inbox(to).size)
+  }
+
   counts
 }
 
@@ -32,4 +36,13 @@ test "a dead link cuts off one player, both ways" {
   expect arrivals(edit network, 0, 1).sum() == 0
   expect arrivals(edit network, 1, 0).sum() == 0
   expect arrivals(edit network, 0, 2).sum() == 1000
+}
+
+test "a message that isn't taken at the tick when it arrives is dropped" {
+  var network = Network(2, Latency { least: 1, most: 1 }, random.new(1))
+  report = Report { player: 0, tick: 0, motion: Motion { position: Point { x: 0, y: 0 } } }
+  network.send(0, 0, [Envelope { to: 1, message: :reply(report, []) }])
+  network.deliver(1)
+  network.deliver(2)
+  expect network.take_inbox(1).is_empty()
 }

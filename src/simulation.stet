@@ -214,9 +214,9 @@ fn World.run_clients(edit self, now: Tick) {
     if @online.has(id) and before.budget is some(most) { @uplinks[id].last_sent <= most }
   }
 
-  var inboxes = @network.deliver(now)
+  @network.deliver(now)
   for id, edit player in @online {
-    inbox = inboxes.swap_remove(id) else []
+    inbox = @network.take_inbox(id)
     if player.act(id, now, inbox, edit @uplinks[id], edit @network, edit @lobby) { @searches += 1 }
   }
 }
