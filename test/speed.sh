@@ -84,4 +84,20 @@ whole=$(play at_once)
 tenth=$(play tenth)
 expect_about "a crowd that leaves at once" "$whole" $((10 * tenth))
 
+sent() { awk '/^Messages/ { print $2 }' "$1.out"; }
+
+# Plays the layout $1 and the lines $3, with and without a busy player at $2. Each message should
+# take about as long either way.
+try_hub() {
+  printf 'ticks 100\n%b\n' "$3" | cat "$1" - > plain
+  echo "0 join hub $2" | cat - plain > busy
+  without=$(play plain)
+  with=$(play busy)
+  grep -qE '^Connections.* peak [0-9]{4} \(hub\)$' busy.out || { cat busy.out; exit 1; }
+  expect_about "a busy player, $*" "$with" $((without * $(sent busy) / $(sent plain)))
+}
+
+awk 'BEGIN { for (i = 1; i <= 2500; i++) print 0, "join p" i, 90 * i, 0 }' > road
+try_hub road "0 -500" ""
+
 exit $failed
