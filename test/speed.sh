@@ -99,5 +99,19 @@ try_hub() {
 
 awk 'BEGIN { for (i = 1; i <= 2500; i++) print 0, "join p" i, 90 * i, 0 }' > road
 try_hub road "0 -500" ""
+try_hub road "0 -500" "lookahead 100000\n0 walk * 7 3"
+try_hub road "0 -500" "contacts 16\nrecheck 5\n0 loss 20"
+
+awk 'BEGIN { for (i = 1; i <= 2500; i++) print 0, "join p" i, 60 * i, 60 * i }' > diagonal
+try_hub diagonal "500 0" ""
+
+awk 'BEGIN {
+  for (i = 0; i < 2000; i++) {
+    print 0, "crowd p" i "_ 1", int(28000 * cos(i / 318.31)), int(28000 * sin(i / 318.31)), 0, 0
+  }
+}' > ring
+try_hub ring "0 0" ""
+sed 's/0 0$/30 4/' ring > wandering_ring
+try_hub wandering_ring "0 0" ""
 
 exit $failed
