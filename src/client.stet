@@ -1,9 +1,13 @@
 // The rules that each client follows. All that it knows of other players comes from its inbox.
+import arrays
+import ./atlas { Atlas, Query }
 import ./contacts { Cap, Sighting, has_all_in_sight, is_wanted, keeps_watch }
 import ./geometry { Distance, Motion, Point, Sector, Tick, squared_gap }
 import ./introductions { Asker }
 import ./messages { Envelope, Greeting, Message }
 import ./roster { Peer, PlayerId, Report, Roster, never_goes_back }
+
+const busy_inbox = 32  // This only affects speed.
 
 pub data Rules {
   sight: Distance = 100,
@@ -20,7 +24,9 @@ pub type Client {
   last_search: Tick? = none,  // This is none until the client has searched from where it appeared.
   pub readonly view: List<Sighting> = [],
   pub readonly contacts: Set<PlayerId> = Set(),
+  atlas: Atlas? = none,  // It only has one at a tick when it's busy.
 }
+  claim if @atlas is some(its) { its.peers == @view and its.lookahead == @rules.lookahead }
   claim shows_everyone(@view, @known, @motion.position)
   claim has_all_in_sight(@contacts, @view, @rules.sight) or @rules.cap == @contacts.size
   claim if @rules.cap is some(cap) { @contacts.size <= cap }
@@ -162,7 +168,11 @@ pub fn Client.update(edit self, now: Tick, motion: Motion, inbox: [Message]) {
   @motion = motion
   @view = @known.peers.map((_, peer) => sighting_of(peer, @known, motion.position))
   chosen = contacts.choose(@view, @rules.sight)
+
+  // An atlas only pays for many messages, and it can't rule out peers who are in sight.
+  is_busy = inbox.size > busy_inbox + 4 * chosen.size
   @contacts = if @rules.cap is some(cap) { contacts.trim(chosen, @view, cap) } else { chosen }
+  @atlas = if is_busy { Atlas.of(@view, @rules.lookahead) } else { none }
 }
 
 // Whether the peer's newest report, carried forward to now, puts it within sight.
@@ -309,7 +319,16 @@ fn Client.reply(self, greeting: Greeting) -> Envelope? {
 
   to = greeting.report.player
   asker = @asker(greeting)
-  introduced = introductions.choose(@view, asker, @rules.sight, @rules.lookahead)
+  shortlist = @atlas.map(its => {
+    reach = arrays.map(greeting.reach, held => held else Int.max_value())
+    its.shortlist(
+      Query { from: asker.motion, sight: @rules.sight, reach },
+      peer => asker.lacks(peer.report),
+    )
+  })
+
+  peers = if shortlist is some(few) { few[..] } else { @view[..] }
+  introduced = introductions.choose(peers, asker, @rules.sight, @rules.lookahead)
   prove every seen in @view {
     if asker.lacks(seen.report) and @will_meet(greeting.report, seen.report) {
       introduced.has(seen.report)
@@ -426,10 +445,12 @@ fn Client.forward(self, greeting: Frozen<Greeting>, gap: Int) -> Envelope? {
   seeker = greeting.report
   target = seeker.motion.position
   var next: PlayerId? = none, least = min(gap, target.squared_distance(@motion.position))
+  shortlist = @atlas.map(its => its.shortlist_near(seeker, least))
+  peers = if shortlist is some(few) { few[..] } else { @view[..] }
   spec limit = least
-  for at, peer in @view {
+  for at, peer in peers {
     invariant if next is none { least == limit } else { 0 <= least < limit }
-    invariant is_nobody_nearer(@view[..at], seeker, least)
+    invariant is_nobody_nearer(peers[..at], seeker, least)
     invariant if next is some(to) {
       to != seeker.player and any held in @view {
         held.report.player == to and squared_gap(target, held.motion.position) == least

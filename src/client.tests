@@ -1,3 +1,4 @@
+import random
 import ./geometry { Coordinate, Velocity, world_edge }
 
 fn standing(x: Coordinate, y: Coordinate) -> Motion { Motion { position: Point { x, y } } }
@@ -265,4 +266,36 @@ test "a peer who is left out isn't greeted, but is still seen, introduced and an
   // The choice is made afresh from the row's other end.
   ann.update(1, standing(18, 0), [])
   expect ann.greet().map(sent => sent.to) == List.filled_by(16, at => at + 2)
+}
+
+// The smallest square has many ties, shared spots and positions on a boundary. In the others, paths
+// cross and bend at the world's edge.
+test "a busy client answers just as it would without its atlas" (seed: Int) {
+  var rng = random.new(seed)
+  (center, radius) = each((0, 5), (world_edge - 40, 40), (0, world_edge))
+  rules = Rules { sight: rng.below(radius / 4 + 1), lookahead: rng.below(3).pow(4) }
+  motions = List.filled_by(200, _ => Motion {
+    position: Point {
+      x: center + rng.between(-radius, radius),
+      y: center + rng.between(-radius, radius),
+    },
+    velocity: Velocity {
+      east: rng.between(-radius, radius) / 5,
+      north: rng.between(-radius, radius) / 5,
+    },
+  })
+
+  words = List.filled_by(motions.size, id => word_from(id, 0, motions[id]))
+  var hub = Client(200, standing(-world_edge, 0), rules)
+  hub.update(rng.below(3), hub.motion, words)
+  expect hub.atlas is not none
+  plain = Client { ..hub, atlas: none }
+  for id, motion in motions[..20] {
+    var asker = Client(id, motion, rules)
+    asker.update(0, motion, words.last_items(id * id / 2))
+    for gap in [Int.max_value(), rng.below(radius)] {
+      search = Message.search(asker.greeting(), gap)
+      expect hub.answer(search) == plain.answer(search)
+    }
+  }
 }

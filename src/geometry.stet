@@ -118,6 +118,21 @@ pub proof fn stages_add_up(start: Motion, first: Int, second: Int) {
     == start.position_after(first + second)
 }
 
+// A player who leads another by more than `gap` along an axis, both now and at the tick `end`, does
+// so at every tick between, even if either reaches the world's edge.
+pub proof fn lead_is_kept(a: Motion, b: Motion, gap: Distance, tick: Int, end: Tick) {
+  require 0 <= tick <= end
+  claim if a.position.x - b.position.x > gap
+      and a.position_after(end).x - b.position_after(end).x > gap {
+    a.position_after(tick).x - b.position_after(tick).x > gap
+  }
+
+  claim if a.position.y - b.position.y > gap
+      and a.position_after(end).y - b.position_after(end).y > gap {
+    a.position_after(tick).y - b.position_after(tick).y > gap
+  }
+}
+
 pub fn Motion.after(self, ticks: Tick) -> Motion {
   claim result.position == @position_after(ticks) and result.velocity == @velocity
 
