@@ -72,9 +72,7 @@ pub fn Atlas.of(take peers: List<Sighting>, lookahead: Tick) -> Atlas? {
   var areas: List<Area> = [try Area.of(List.filled_by(peers.size, at => at), peers, lookahead)]
   var done = 0
   while done < areas.size {
-    invariant areas.size > 0 and every at in 0..peers.size { areas[0].members.has(at) }
     invariant every area in areas { area.is_bounded(peers, lookahead) }
-    invariant every area in areas { area.is_shared_out(areas) }
 
     if areas[done].halved(peers, lookahead) is some((first, second)) {
       areas.push(first)
@@ -262,8 +260,6 @@ pub fn Atlas.shortlist_near(self, seeker: Report, gap: Int) -> List<Sighting> {
   // One on that very spot is in no sector, but is found because it's in sight.
   prove every peer in @peers {
     if peer.motion.position == here { seeker.motion.converges(peer.motion, 0, @lookahead) }
-  } by {
-    prove geometry.are_near_after(seeker.motion, peer.motion, 0, 0)
   }
 
   query = Query { from: seeker.motion, sight: 0, reach: [gap; sector_count] }

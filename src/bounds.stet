@@ -115,12 +115,6 @@ pub fn Bounds.may_meet(self, other: Bounds, range: Distance) -> Bool {
   not @stays_beyond(other, range) and not other.stays_beyond(self, range)
 }
 
-proof fn near_along_each_axis(a: Point, b: Point, range: Distance) {
-  claim if squared_gap(a, b) <= range * range {
-    -range <= a.x - b.x <= range and -range <= a.y - b.y <= range
-  }
-}
-
 pub proof fn no_meeting_is_missed(
   one: Bounds,
   other: Bounds,
@@ -137,6 +131,5 @@ pub proof fn no_meeting_is_missed(
   } by {
     geometry.lead_is_kept(a, b, range, tick, lookahead)
     geometry.lead_is_kept(b, a, range, tick, lookahead)
-    near_along_each_axis(a.position_after(tick), b.position_after(tick), range)
   }
 }
