@@ -22,6 +22,7 @@ None.
 16. A cap never leaves out a lookout. The next farthest goes in its place.
 17. A cap spares a sector's nearest peer that has been heard from directly, while a nearer one is only a rumor.
 18. Being alone never makes a client wait longer to search.
+19. What's done for speed, for a busy player or for those who have left, never changes a report.
 
 ## Other rules
 - A player finds its first peer through a lobby, which knows only who is online, and names one of them at random.

@@ -82,6 +82,8 @@ In `walk`, `teleport`, `disconnect`, `loss` and `budget`, `fan*` names everyone 
 
 On one core, 10,000 scattered players take about 45 seconds for 200 ticks. Where everyone sees everyone, the time grows with the cube of their number, and 300 take about 35 seconds for 100 ticks. In a line from north to south it grows with the square, and 40,000 take about a second for each tick.
 
+Players who have left cost no time. A player who is everybody's lookout costs about as much per message as any other, since it arranges its peers by where they are (src/atlas.stet). That saves little if they have many different courses, and the lookahead is long enough for them to cross the whole crowd.
+
 ## Capping contacts
 With `contacts N`, a client still chooses its contacts afresh at each tick. If that gives more than N, it leaves out the farthest, by its own estimate, until N remain. Of two equally far, the one who first joined later goes first. The rest keep their order.
 
@@ -159,6 +161,8 @@ To find how little upload a script can live on, try several budgets on it:
 - Which budget a player starts with, that its line is given the timeout and the client's contacts and is told of a disconnect, a budget's figures in the report, and that a budget that's never exceeded leaves the rest of a whole run's report alone.
 - That the clients and the referee are given the script's settings, such as the sight, the cap and the warmup, that players are numbered in the order in which they first joined, and that a cap that's never exceeded leaves a whole run's report alone.
 - Turning the counts into the report: on time, late, missed or lost touch, which encounters the warmup keeps out, the table, the lists and the means.
+- That a busy client, which answers from a shortlist of its peers, writes exactly what it would from all of them. What's proved above holds for it too.
+- Speed: that neither a busy player nor those who have left slow a run down.
 - Reading scripts, the network's losses and delays, the lobby, the crowds' paths, and that a routine search starts when it's due.
 - That the crowd as a whole comes together, and mends itself after losses, blackouts and disconnects. A lookout is the nearest peer that a client *knows*, and on rare occasions it hasn't been told of a nearer one, or of anyone in that sector. Coming together relies on the routine searches, even if nothing is lost.
 
