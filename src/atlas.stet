@@ -86,11 +86,17 @@ pub fn Atlas.of(take peers: List<Sighting>, lookahead: Tick) -> Atlas? {
   Atlas { peers, lookahead, areas }
 }
 
-// A squared distance for each sector.
-pub type Reach = [Int; sector_count]
+// A squared distance for each sector, or none for no limit.
+pub type Reach = [Int?; sector_count]
+
+fn reaches(reach: Reach, sector: Sector, squared_distance: Int) -> Bool {
+  squared_distance <= (reach[Int(sector)] else return true)
+}
 
 pub spec fn is_within(reach: Reach, from: Point, there: Point) -> Bool {
-  from.sector_of(there) is some(sector) and squared_gap(from, there) <= reach[Int(sector)]
+  sector = from.sector_of(there) else return false
+  limit = reach[Int(sector)] else return true
+  squared_gap(from, there) <= limit
 }
 
 fn may_be_within(reach: Reach, from: Point, bounds: Bounds) -> Bool {
@@ -99,7 +105,7 @@ fn may_be_within(reach: Reach, from: Point, bounds: Bounds) -> Bool {
   }
 
   distance = bounds.squared_distance(from)
-  Sector.all.any(sector => distance <= reach[Int(sector)] and bounds.may_be_in(sector, from))
+  Sector.all.any(sector => reaches(reach, sector, distance) and bounds.may_be_in(sector, from))
 }
 
 // A query wants everyone who converges with `from`, and the nearest in each of its sectors, if
@@ -168,7 +174,7 @@ fn Atlas.next_area(self, query: Query, edit pending: List<Size>) -> Size? {
 fn Query.narrow_to(edit self, there: Point) -> Bool {
   sector = @from.position.sector_of(there) else return false
   distance = @from.position.squared_distance(there)
-  if distance > @reach[Int(sector)] { return false }
+  if not reaches(@reach, sector, distance) { return false }
   @reach[Int(sector)] = distance
   true
 }

@@ -1,5 +1,4 @@
 // The rules that each client follows. All that it knows of other players comes from its inbox.
-import arrays
 import ./atlas { Atlas, Query }
 import ./contacts { Cap, Sighting, has_all_in_sight, is_wanted, keeps_watch }
 import ./geometry { Distance, Motion, Point, Sector, Tick, squared_gap }
@@ -320,11 +319,8 @@ fn Client.reply(self, greeting: Greeting) -> Envelope? {
   to = greeting.report.player
   asker = @asker(greeting)
   shortlist = @atlas.map(its => {
-    reach = arrays.map(greeting.reach, held => held else Int.max_value())
-    its.shortlist(
-      Query { from: asker.motion, sight: @rules.sight, reach },
-      peer => asker.lacks(peer.report),
-    )
+    query = Query { from: asker.motion, sight: @rules.sight, reach: greeting.reach }
+    its.shortlist(query, peer => asker.lacks(peer.report))
   })
 
   peers = if shortlist is some(few) { few[..] } else { @view[..] }
