@@ -62,7 +62,7 @@ Each line is a setting or an event, and `#` starts a comment. A line ends with a
 | `lookahead 15` | How many ticks before they meet two players are introduced |
 | `latency 1 2` | The least and the most ticks that a message takes |
 | `timeout 20` | How old a peer's newest position may be before the peer is forgotten. Keep it at several times the latency |
-| `recheck 50` | The ticks between a client's routine searches. 0 turns them off. A client with no contacts waits no longer than a quarter of the timeout, even then |
+| `recheck 50` | The ticks between a client's routine searches. 0 turns them off. A client with no contacts waits no longer than a quarter of the timeout, rounded down, even then |
 | `contacts N` | The most contacts that a client may have, at least 16. By default there's no cap |
 | `seed 1` | Decides the losses, the delays, the lobby's picks and the crowds' paths |
 | `budget N` | The most messages that each player may send in one tick. By default there's no limit. The option `--budget N` takes this setting's place |
