@@ -11,61 +11,97 @@ pub data Presence { player: PlayerId, position: Point, arrival: Arrival }
 // The lower id is first.
 pub type Pair = (PlayerId, PlayerId)
 
-// An unbroken run of ticks in which two players are online and in sight of each other. One that
-// began before the warmup isn't reported as late or missed. So its `lapsed` is instead all of its
-// ticks out of touch from the warmup on, even if the two were never in touch.
+// How an encounter began, which decides its column in the report's table.
+pub type Outcome =
+  | on_time       // The two were in touch at its first tick.
+  | late(Int)     // They were first in touch after this many ticks.
+  | missed        // They haven't been in touch yet.
+  | carried_over  // It began before the warmup, so it has no column.
+
+// An unbroken run of ticks in which two players are online and in sight of each other.
 pub data Encounter {
   pair: Pair,
   cause: Arrival,
   start: Tick,
+  outcome: Outcome,
   ticks: Int = 0,
-  delay: Int? = none,  // The ticks that passed before the two were first in touch.
-  lapsed: Int = 0,     // The ticks after that at which they weren't, in however many gaps.
+  lost_touch: Int = 0,  // Its scored ticks out of touch that don't count as late or missed.
 }
 
-pub type Outcome = on_time | late | missed
+// An encounter with no ticks counted yet.
+fn Encounter.new(pair: Pair, cause: Arrival, start: Tick, is_scored: Bool) -> Encounter {
+  Encounter { pair, cause, start, outcome: if is_scored { :missed } else { :carried_over } }
+}
 
-pub fn Encounter.outcome(self) -> Outcome {
-  delay = @delay else return :missed
-  if delay == 0 { :on_time } else { :late }
+// Decides which figure a tick goes to. The ticks of a missed encounter all become its lateness once
+// the two are in touch. In any other, a scored tick out of touch is lost touch.
+fn Encounter.count_tick(edit self, is_in_touch: Bool, is_scored: Bool) {
+  if @outcome is :missed {
+    if is_in_touch {
+      @outcome = if @ticks == 0 { :on_time } else { :late(@ticks) }
+    }
+  } else if is_scored and not is_in_touch {
+    @lost_touch += 1
+  }
+
+  @ticks += 1
 }
 
 // All the ticks that the report's lists show for it.
-pub spec fn Encounter.ticks_listed(self, warmup: Tick) -> Int {
-  if @start < warmup { @lapsed } else { (@delay else @ticks) + @lapsed }
+pub spec fn Encounter.ticks_listed(self) -> Int {
+  match @outcome {
+    :late(delay) => delay + @lost_touch
+    :missed => @ticks + @lost_touch
+    :on_time | :carried_over => @lost_touch
+  }
+}
+
+// Whether its outcome and its figures fit its ticks.
+spec fn Encounter.adds_up(self, warmup: Tick) -> Bool {
+  @ticks > 0
+    and @lost_touch >= 0
+    and (@outcome is :carried_over) == (@start < warmup)
+    and match @outcome {
+      :on_time => @lost_touch < @ticks
+      :late(delay) => delay > 0 and delay + @lost_touch < @ticks
+      :missed => @lost_touch == 0
+      :carried_over => @lost_touch <= max(@start + @ticks - warmup, 0)
+    }
+}
+
+// Whether the outcome is right at `now`, given the one at the tick before, which a new encounter
+// lacks. It's missed until the two are in touch, and then it's late by the ticks before that.
+pub spec fn Encounter.follows(self, earlier: Outcome?, now: Int, is_in_touch: Bool) -> Bool {
+  if earlier is some(settled) and settled is not :missed { return @outcome == settled }
+  match @outcome {
+    :on_time => is_in_touch and @start == now
+    :late(delay) => is_in_touch and delay > 0 and @start + delay == now
+    :missed => not is_in_touch
+    :carried_over => earlier is none
+  }
 }
 
 pub type Referee {
   sight: Distance,
-  pub readonly warmup: Tick,
+  pub readonly warmup: Tick,  // The first tick that's scored.
   pub readonly encounters: List<Encounter> = [],
   ongoing: Map<Pair, Size> = Map(),  // Positions in `encounters`.
 }
   claim every pair, at in @ongoing { at < @encounters.size and @encounters[at].pair == pair }
-  claim every each in @encounters {
-    each.ticks > 0
-      and if each.start < @warmup {
-        0 <= (each.delay else 0) < each.ticks
-          and 0 <= each.lapsed <= max(each.start + each.ticks - @warmup, 0)
-      } else if each.delay is some(delay) {
-        delay >= 0 and each.lapsed >= 0 and delay + each.lapsed < each.ticks
-      } else {
-        each.lapsed == 0
-      }
-  }
+  claim every each in @encounters { each.adds_up(@warmup) }
   claim every method {
     @encounters.size >= old @encounters.size
       and every at, before in old @encounters { carries_on(before, @encounters[at]) }
   }
 
-// An encounter is never lost or shortened, and once it's on time or late it stays so.
+// An encounter is never lost or shortened, and only a missed one's outcome can change.
 spec fn carries_on(before: Encounter, after: Encounter) -> Bool {
   after.pair == before.pair
     and after.cause == before.cause
     and after.start == before.start
     and after.ticks >= before.ticks
-    and after.lapsed >= before.lapsed
-    and (before.delay is none or after.delay == before.delay)
+    and after.lost_touch >= before.lost_touch
+    and (before.outcome is :missed or after.outcome == before.outcome)
 }
 
 pub fn Referee.new(sight: Distance, warmup: Tick) -> Referee {
@@ -117,8 +153,8 @@ pub spec fn restarts(before: Referee, after: Referee, pair: Pair) -> Bool {
 }
 
 // Whether the pair has an encounter that includes `now`. It's the one that the pair had at the last
-// tick, if there was one. Its delay ends when the two are first in touch, and each later tick at
-// which they aren't has lapsed. If it began before the warmup, ticks lapse from the warmup on.
+// tick, if there was one. From the warmup on, a tick out of touch is lost touch, unless the
+// encounter is still missed.
 spec fn counts(
   before: Referee,
   ongoing: Map<Pair, Size>,
@@ -130,26 +166,18 @@ spec fn counts(
   at = ongoing.get(pair) else return false
   if at >= encounters.size { return false }
   each = encounters[at]
-  earlier: Int? = if before.ongoing.has(pair) {
-    before.encounters[before.ongoing[pair]].delay
-  } else {
-    none
-  }
+  if each.start + each.ticks != now + 1 { return false }
+  was = before.ongoing.get(pair)
+    else return at >= before.encounters.size
+      and each.start == now
+      and each.lost_touch == 0
+      and each.follows(none, now, is_in_touch)
 
-  can_lapse = now >= before.warmup and (each.start < before.warmup or earlier is not none)
-  each.start + each.ticks == now + 1
-    and (if before.ongoing.get(pair) is some(was) {
-      at == was
-        and each.lapsed
-          == before.encounters[was].lapsed + if can_lapse and not is_in_touch { 1 } else { 0 }
-    } else {
-      at >= before.encounters.size and each.start == now and each.lapsed == 0
-    })
-    and (if earlier is none and is_in_touch {
-      each.delay is some(delay) and each.start + delay == now
-    } else {
-      each.delay == earlier
-    })
+  earlier = before.encounters[was]
+  is_lost = now >= before.warmup and not is_in_touch and earlier.outcome is not :missed
+  at == was
+    and each.lost_touch == earlier.lost_touch + (if is_lost { 1 } else { 0 })
+    and each.follows(earlier.outcome, now, is_in_touch)
 }
 
 // Ends these players' encounters, so that any they're in at the next tick is a new one.
@@ -194,6 +222,7 @@ pub fn Referee.observe(
     @ongoing.get(each.pair) == at or (old @encounters).get(at) == each
   }
 
+  is_scored = now >= @warmup
   found = pairs_in_sight(online, @sight)
   for done, (pair, cause) in found {
     invariant every its, at in @ongoing { at < @encounters.size and @encounters[at].pair == its }
@@ -218,13 +247,8 @@ pub fn Referee.observe(
     }
 
     at = @ongoing.get_or_insert(pair, @encounters.size)
-    if at == @encounters.size { @encounters.push(Encounter { pair, cause, start: now }) }
-    edit encounter = @encounters[at]
-    is_in_touch = sees(pair.0, pair.1) and sees(pair.1, pair.0)
-    if is_in_touch and encounter.delay is none { encounter.delay = encounter.ticks }
-    can_lapse = if encounter.start < @warmup { now >= @warmup } else { encounter.delay is not none }
-    if can_lapse and not is_in_touch { encounter.lapsed += 1 }
-    encounter.ticks += 1
+    if at == @encounters.size { @encounters.push(Encounter(pair, cause, now, is_scored)) }
+    @encounters[at].count_tick(sees(pair.0, pair.1) and sees(pair.1, pair.0), is_scored)
   }
 
   @ongoing.retain((_, at) => @encounters[at].start + @encounters[at].ticks > now)

@@ -37,7 +37,14 @@ fn modeled(frames: [Frame], warmup: Tick, a: PlayerId, b: PlayerId) -> List<Enco
     in_touch = during.map(frame => frame[a].sees[b] and frame[b].sees[a])
     delay = in_touch.find(true)
     counted_from = if start < warmup { min(warmup - start, ticks) } else { delay else ticks }
-    lapsed = in_touch[counted_from..].count(each => not each)
+    lost_touch = in_touch[counted_from..].count(each => not each)
+    outcome: Outcome = match delay {
+      _ if start < warmup => :carried_over
+      some(0) => :on_time
+      some(late) => :late(late)
+      none => :missed
+    }
+
     both = [first[a].arrival, first[b].arrival]
     cause: Arrival = if both.has(:join) {
       :join
@@ -47,7 +54,7 @@ fn modeled(frames: [Frame], warmup: Tick, a: PlayerId, b: PlayerId) -> List<Enco
       :walk
     }
 
-    found.push(Encounter { pair: (a, b), cause, start, ticks, delay, lapsed })
+    found.push(Encounter { pair: (a, b), cause, start, outcome, ticks, lost_touch })
   }
 
   found
@@ -65,5 +72,5 @@ test "an encounter is on time, late, or missed if only one side sees the other" 
     [0, 1, 2].map(player => Presence { player, position: Point { x: 0, y: 0 }, arrival: :walk })
   referee.observe(0, online, (from, to) => from + to == 1)
   referee.observe(1, online, (from, to) => (from, to) != (2, 1))
-  expect referee.encounters.map(each => each.outcome()) == [:on_time, :late, :missed]
+  expect referee.encounters.map(each => each.outcome) == [:on_time, :late(1), :missed]
 }

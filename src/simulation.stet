@@ -1,7 +1,7 @@
 // Plays a script: moves the players, runs their clients over the network, and keeps score.
 import random
 import ./client { Client, Rules }
-import ./encounters { Arrival, Encounter, Pair, Presence, Referee }
+import ./encounters { Arrival, Encounter, Outcome, Pair, Presence, Referee }
 import ./geometry { Motion, Point, Tick }
 import ./lobby { Lobby }
 import ./messages { Message }
@@ -32,8 +32,7 @@ pub data Load {
 pub data Uploads { replaced: Int, dropped: Int, waiting: Int, loads: List<Load> }
 
 pub data Results {
-  encounters: List<Encounter>,         // Those that began from the warmup on.
-  carried_over: List<Encounter> = [],  // Earlier ones that have been out of touch since then.
+  encounters: List<Encounter>,
   connections: List<Connections>,
   messages_sent: Int,
   messages_lost: Int,
@@ -295,12 +294,13 @@ fn World.keep_score(edit self, now: Tick) {
   // An encounter is missed until the two are in touch, and then it's late by the ticks before that.
   claim every pair: Pair {
     if @referee.current(pair) is some(each) {
-      earlier: Int? = if each.start == now { none } else { (old @referee).current(pair)?.delay }
-      if earlier is none and @are_in_touch(pair) {
-        each.delay is some(delay) and each.start + delay == now
+      earlier: Outcome? = if each.start == now {
+        none
       } else {
-        each.delay == earlier
+        (old @referee).current(pair)?.outcome
       }
+
+      each.follows(earlier, now, @are_in_touch(pair))
     }
   }
 
@@ -308,12 +308,12 @@ fn World.keep_score(edit self, now: Tick) {
   claim every pair: Pair {
     if @referee.current(pair) is some(each) {
       earlier = if each.start < now and (old @referee).current(pair) is some(was) {
-        was.ticks_listed(@referee.warmup)
+        was.ticks_listed()
       } else {
         0
       }
 
-      each.ticks_listed(@referee.warmup)
+      each.ticks_listed()
         == earlier + if now < @referee.warmup or @are_in_touch(pair) { 0 } else { 1 }
     }
   }
@@ -405,10 +405,8 @@ pub fn run(plan: Script, seed: Int) -> Results {
     world.connections[id].at_end = player.client.contacts.keys().sorted()
   }
 
-  warmup = plan.settings.warmup
   Results {
-    encounters: world.referee.encounters.filter(each => each.start >= warmup),
-    carried_over: world.referee.encounters.filter(each => each.start < warmup and each.lapsed > 0),
+    encounters: world.referee.encounters,
     connections: world.connections,
     messages_sent: world.network.sent,
     messages_lost: world.network.lost,

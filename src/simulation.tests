@@ -2,8 +2,13 @@ import ./summary
 
 fn played(text: Str, seed: Int) -> Results { run(script.parse(text), seed) }
 
-fn Results.outcomes(self, a: PlayerId, b: PlayerId) -> List<encounters.Outcome> {
-  @encounters.filter(each => each.pair == (a, b)).map(each => each.outcome())
+fn Results.outcomes(self, a: PlayerId, b: PlayerId) -> List<Outcome> {
+  @encounters.filter(each => each.pair == (a, b)).map(each => each.outcome)
+}
+
+// The encounters that the report's table counts.
+fn Results.in_table(self) -> List<Encounter> {
+  @encounters.filter(each => each.outcome is not :carried_over)
 }
 
 // Ann and Bob run past each other. Cy stands between them, so neither is the other's lookout.
@@ -47,7 +52,7 @@ test "a neighbor introduces both players, even if one of them doesn't greet it" 
 }
 
 test "without a lookahead the introduction is late" (seed: Int) {
-  expect played("{head_on}\nlookahead 0", seed).outcomes(0, 1) == [:late]
+  expect played("{head_on}\nlookahead 0", seed).outcomes(0, 1) is [:late(_)]
 }
 
 test "a player whose link is dead misses the encounter" (seed: Int) {
@@ -71,7 +76,7 @@ test "a teleport's search finds the new neighbors" {
   expect meeting.pair == (0, 19) and meeting.cause == :teleport
 
   // At worst there are 19 hops and a reply, of 2 ticks each, and then a greeting and its answer.
-  expect meeting.delay is some(delay) and delay <= 44
+  expect meeting.outcome is :on_time | :late(1..=44)
 }
 
 test "the row closes up after a disconnect, and takes the player back when it returns" {
@@ -129,29 +134,31 @@ test "once things calm down, everyone in sight is connected, and nobody who has 
   }
 }
 
-test "the warmup leaves out only the encounters that began before its end" {
+test "only the encounters that began before the warmup stay out of the table" {
   text = "warmup 5\n0 join a 0 0\n4 join b 0 0\n5 join c 0 0"
-  expect played(text, 1).encounters.map(each => each.pair) == [(0, 2), (1, 2)]
+  expect played(text, 1).in_table().map(each => each.pair) == [(0, 2), (1, 2)]
 }
 
 test "touch that's lost after the warmup counts, even if the encounter began before its end" {
   text = "warmup 5\nlatency 1 1\n0 join a 0 0\n4 join b 0 0\n5 join c 0 0\n30 loss 100"
-  expect played(text, 1).encounters.map(each => (each.pair, each.lapsed))
+  results = played(text, 1)
+  expect results.in_table().map(each => (each.pair, each.lost_touch))
     == [((0, 2), 50), ((1, 2), 50)]
 
   // These two are first in touch at tick 6, so tick 5 counts as well.
-  expect played(text, 1).carried_over.map(each => (each.pair, each.delay, each.lapsed))
-    == [((0, 1), 2, 51)]
+  carried_over = results.encounters.filter(each => each.outcome is :carried_over)
+  expect carried_over.map(each => (each.pair, each.lost_touch)) == [((0, 1), 51)]
+  expect played("{text}\nwarmup 0", 1).outcomes(0, 1) == [:late(2)]
 }
 
 const settled_crowd = "ticks 200\nwarmup 50\n0 crowd fan 50 0 0 300 4\n"
 
 test "a settled crowd misses nobody, and looking ahead more than halves what's late" {
-  ahead = played(settled_crowd, 1).encounters
-  blind = played("{settled_crowd}lookahead 0", 1).encounters
-  expect ahead.size > 200 and ahead.all(each => each.outcome() is not :missed)
-  expect 2 * ahead.count(each => each.outcome() is :late)
-    < blind.count(each => each.outcome() is :late)
+  ahead = played(settled_crowd, 1).in_table()
+  blind = played("{settled_crowd}lookahead 0", 1).in_table()
+  expect ahead.size > 200 and ahead.all(each => each.outcome is not :missed)
+  expect 2 * ahead.count(each => each.outcome is :late(_))
+    < blind.count(each => each.outcome is :late(_))
 }
 
 test "losses don't change where a crowd walks" {
@@ -168,8 +175,8 @@ test "in a settled crowd where nobody turns, every introduction is on time" {
     text += "0 walk p{at} {rng.between(-4, 4)} {rng.between(-4, 4)}\n"
   }
 
-  found = played(text, 1).encounters
-  expect found.size > 50 and found.all(each => each.outcome() is :on_time)
+  found = played(text, 1).in_table()
+  expect found.size > 50 and found.all(each => each.outcome is :on_time)
 }
 
 test "a join or a teleport starts one search, at that very tick" (seed: Int) {
@@ -192,7 +199,8 @@ test "a teleport finds the new neighbor at once, even if every old contact has j
     60 disconnect bob
     60 teleport ann 5000 50
     """
-  expect played(text, seed).encounters.map(each => (each.pair, each.delay)) == [((0, 2), 2)]
+  expect played(text, seed).encounters.map(each => (each.pair, each.outcome))
+    == [((0, 2), :late(2))]
 }
 
 test "a player keeps its only contact through a teleport, however far" (seed: Int) {
@@ -202,13 +210,13 @@ test "a player keeps its only contact through a teleport, however far" (seed: In
 
 test "a player who joins again keeps its link's loss, and remembers nobody" (seed: Int) {
   text = "0 join ann 0 0\n0 join bob 9 0\n20 loss bob 100\n25 disconnect bob\n26 join bob 9 0\n"
-  expect played(text, seed).outcomes(0, 1) == [:late, :missed]
+  expect played(text, seed).outcomes(0, 1) is [:late(_), :missed]
   expect played("{text}ticks 27", seed).connections.map(each => each.at_end) == [[1], []]
 }
 
 test "a player who drops and is back at the same tick has to be found again" (seed: Int) {
   text = "0 join ann 0 0\n0 join bob 5 0\n30 loss 100\n40 disconnect bob\n40 join bob 5 0"
-  expect played(text, seed).outcomes(0, 1) == [:late, :missed]
+  expect played(text, seed).outcomes(0, 1) is [:late(_), :missed]
 }
 
 test "a message for a player who has left isn't counted as lost" (seed: Int) {
@@ -227,7 +235,9 @@ test "a crowd's member who teleports heads back toward its square" {
 
 test "the warmup leaves the counts of connections, messages and searches alone" (seed: Int) {
   whole = played("{head_on}\n0 loss 10", seed)
-  expect played("{head_on}\n0 loss 10\nwarmup 99", seed) == Results { ..whole, encounters: [] }
+  last = played("{head_on}\n0 loss 10\nwarmup 99", seed)
+  expect last == Results { ..whole, encounters: last.encounters }
+  expect last.encounters.all(each => each.outcome is :carried_over and each.lost_touch == 0)
 }
 
 // A model of a whole run's results. It moves the players itself, and only asks the simulator for
@@ -336,14 +346,20 @@ fn modeled_encounters(frames: [Frame], a: PlayerId, b: PlayerId) -> List<Encount
     ticks = seen[start..].find_where(clients => clients != seen[start]) else (frames.size - start)
     in_touch = frames[start..start + ticks].map(frame => frame.are_in_touch(a, b))
     delay = in_touch.find(true)
-    lapsed = in_touch[delay else ticks..].count(each => not each)
+    lost_touch = in_touch[delay else ticks..].count(each => not each)
+    outcome: Outcome = match delay {
+      some(0) => :on_time
+      some(late) => :late(late)
+      none => :missed
+    }
+
     cause: Arrival = match (first.bodies[a].arrival, first.bodies[b].arrival) {
       (:join, _) | (_, :join) => :join
       (:teleport, _) | (_, :teleport) => :teleport
       (:walk, :walk) => :walk
     }
 
-    found.push(Encounter { pair: (a, b), cause, start, ticks, delay, lapsed })
+    found.push(Encounter { pair: (a, b), cause, start, outcome, ticks, lost_touch })
   }
 
   found
@@ -379,7 +395,7 @@ test "a report's figures add up to each pair's ticks out of touch, from the warm
   warmup = each(0, drawn)
   plan = script.parse("{stage.script}ticks {acts.size}\nwarmup {warmup}")
   results = run(plan, seed)
-  report = summary.overview(plan, results, results.encounters.size + results.carried_over.size)
+  report = summary.overview(plan, results, results.encounters.size)
   for a in 0..plan.names.size {
     for b in a + 1..plan.names.size {
       figures = report.lines()
@@ -405,7 +421,7 @@ test "a mutual contact counts once, over the ticks for which the player was onli
 test "a teleport next to one's lookout is missed if no message gets through" {
   text =
     "latency 1 1\nticks 60\n0 join ann 0 0\n0 join bob 1000 0\n30 loss 100\n40 teleport bob 5 0"
-  expect played(text, 1).encounters.map(each => (each.outcome(), each.ticks)) == [(:missed, 20)]
+  expect played(text, 1).encounters.map(each => (each.outcome, each.ticks)) == [(:missed, 20)]
 }
 
 test "a budget of 0 sends nothing, though searches still start" (seed: Int) {
@@ -416,8 +432,8 @@ test "a budget of 0 sends nothing, though searches still start" (seed: Int) {
 
 test "a player's own budget overrides everyone's, even after it joins again" (seed: Int) {
   text = "0 join ann 0 0\n0 join bob 5 0\n0 budget * 9\n20 disconnect bob\n50 join bob 5 0\n"
-  expect played("{text}budget 0", seed).outcomes(0, 1) == [:late, :late]
-  expect played("{text}budget 9\n10 budget bob 0", seed).outcomes(0, 1) == [:late, :missed]
+  expect played("{text}budget 0", seed).outcomes(0, 1) is [:late(_), :late(_)]
+  expect played("{text}budget 9\n10 budget bob 0", seed).outcomes(0, 1) is [:late(_), :missed]
 }
 
 test "a lost message uses budget" (seed: Int) {
@@ -437,8 +453,7 @@ test "a teleport's search doesn't wait behind the line" (seed: Int) {
     50 budget ann 1
     60 teleport ann 2000 50
     """
-  expect played(text, seed).encounters.filter(each => each.pair == (8, 9)).map(each => each.delay)
-    == [1]
+  expect played(text, seed).outcomes(8, 9) == [:late(1)]
 }
 
 test "a far lookout of a player who is over budget keeps hearing from it" (seed: Int) {
@@ -507,10 +522,10 @@ test "the loads add up to what the network carried, and the warmup changes only 
       or (load.ticks == 1 and load.total == load.peak and load.ticks_behind <= 1)
   }
 
+  expect last.in_table() == whole.encounters.filter(each => each.start == 19)
   expect last == Results {
     ..whole,
-    encounters: whole.encounters.filter(each => each.start == 19),
-    carried_over: last.carried_over,
+    encounters: last.encounters,
     uploads: whole.uploads.map(its => Uploads { ..its, loads: last.loads() }),
   }
 }
@@ -529,8 +544,8 @@ test "under a cap, a crowd on one spot keeps a player who walks off, and sees it
     expect fan.at_end is some(chosen) and chosen.size == 16 and chosen.has(0)
   }
 
-  met = played("{text}\nticks 130\n80 walk ann -20 0", seed).encounters
-  expect met.size == 25 and met.all(each => each.outcome() is :on_time)
+  met = played("{text}\nticks 130\n80 walk ann -20 0", seed).in_table()
+  expect met.size == 25 and met.all(each => each.outcome is :on_time)
 }
 
 // With this seed the lobby sends the newcomer to fan24, whom the cap makes every other fan leave

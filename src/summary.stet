@@ -6,14 +6,14 @@ import ./simulation { Connections, Results, Uploads }
 // Each list has at most `top` entries.
 pub fn overview(plan: Script, results: Results, top: Size) -> Text {
   late = results.encounters
-    .filter(each => each.outcome() is :late)
+    .filter(each => each.outcome is :late(_))
     .sorted_by(each => (-delay_of(each), each.start, each.pair))
   missed = results.encounters
-    .filter(each => each.outcome() is :missed)
+    .filter(each => each.outcome is :missed)
     .sorted_by(each => (-each.ticks, each.start, each.pair))
-  lost_touch = (results.encounters + results.carried_over)
-    .filter(each => each.lapsed > 0)
-    .sorted_by(each => (-each.lapsed, each.start, each.pair))
+  lost_touch = results.encounters
+    .filter(each => each.lost_touch > 0)
+    .sorted_by(each => (-each.lost_touch, each.start, each.pair))
   var text = "{plan.names.size.with_noun("player", "players")}, {ticks(plan.settings.ticks)}\n"
   warmup = plan.settings.warmup
   if warmup > 0 {
@@ -30,7 +30,7 @@ pub fn overview(plan: Script, results: Results, top: Size) -> Text {
   })
 
   text += listing("Lost touch", lost_touch, top, each => {
-    "{heading(each, plan.names)}, out of touch for {ticks(each.lapsed)}"
+    "{heading(each, plan.names)}, out of touch for {ticks(each.lost_touch)}"
   })
 
   counts = results.connections.map(each => (each.ticks, each.total, each.peak))
@@ -82,10 +82,10 @@ pub fn by_player(plan: Script, connections: [Connections]) -> Text {
 fn encounter_table(all: [Encounter]) -> Text {
   var text = row("Encounters", ["total", "on time", "late", "missed", "mean late"])
   for cause in Arrival.all {
-    group = all.filter(each => each.cause == cause)
-    late = group.filter(each => each.outcome() is :late)
-    on_time = group.count(each => each.outcome() is :on_time)
-    missed = group.count(each => each.outcome() is :missed)
+    group = all.filter(each => each.cause == cause and each.outcome is not :carried_over)
+    late = group.filter(each => each.outcome is :late(_))
+    on_time = group.count(each => each.outcome is :on_time)
+    missed = group.count(each => each.outcome is :missed)
     mean = average(late.sum(each => delay_of(each)), late.size)
     text += row("by {cause.name}", ["{group.size}", "{on_time}", "{late.size}", "{missed}", mean])
   }
@@ -109,7 +109,10 @@ fn heading(encounter: Encounter, names: [Text]) -> Text {
   "tick {encounter.start}: {names[first]} and {names[second]}, by {encounter.cause.name}"
 }
 
-fn delay_of(late: Encounter) -> Int { late.delay else panic("a late encounter has a delay") }
+fn delay_of(late: Encounter) -> Int {
+  :late(delay) = late.outcome else panic("only a late encounter has a delay")
+  delay
+}
 
 fn ticks(count: Int) -> Text { count.with_noun("tick", "ticks") }
 

@@ -1,3 +1,4 @@
+import ./encounters { Outcome }
 import ./simulation { Load }
 
 fn report_of(encounters: [Encounter], connections: [Connections], top: Size) -> Text {
@@ -6,24 +7,29 @@ fn report_of(encounters: [Encounter], connections: [Connections], top: Size) -> 
   overview(plan, results, top) + by_player(plan, connections)
 }
 
-type Delay = Int where 0 <= it <= 2
+const outcomes_and_columns: [(Outcome, Int?); 5] = [
+  (:on_time, 1),
+  (:late(1), 2),
+  (:late(2), 2),
+  (:missed, 3),
+  (:carried_over, none),
+]
 
-test "each encounter is in one cell of the table, and once in each list that it belongs in" (
-  cases: List<(Arrival, Delay?, Bool)>,
+type Kind = Int where 0 <= it < outcomes_and_columns.size
+
+test "each encounter is in one cell of the table, or none if it's carried over, and in its lists" (
+  cases: List<(Arrival, Kind, Bool)>,
 ) {
   var found = List<Encounter>(), cells = [[0; 4]; 3], lost_touch = [0; 3]
-  for (cause, delay, has_gap) in cases {
-    lapsed = if has_gap and delay is not none { 1 } else { 0 }
-    found.push(Encounter { pair: (0, 1), cause, start: 2, ticks: 4, delay, lapsed })
-    lost_touch[Int(cause)] += lapsed
-    column = match delay {
-      some(0) => 1
-      some(_) => 2
-      none => 3
+  for (cause, kind, has_gap) in cases {
+    (outcome, column) = outcomes_and_columns[kind]
+    gap = if has_gap and outcome is not :missed { 1 } else { 0 }
+    found.push(Encounter { pair: (0, 1), cause, start: 2, outcome, ticks: 4, lost_touch: gap })
+    lost_touch[Int(cause)] += gap
+    if column is some(at) {
+      cells[Int(cause)][0] += 1
+      cells[Int(cause)][at] += 1
     }
-
-    cells[Int(cause)][0] += 1
-    cells[Int(cause)][column] += 1
   }
 
   lines = report_of(found, [], found.size).lines().map(line => line.words().list().join(" "))
@@ -45,12 +51,12 @@ test "each encounter is in one cell of the table, and once in each list that it 
 // These results are made by hand, so a change to the clients' rules leaves this report as it is.
 test "the worst come first, and the means go by the ticks for which players were online" {
   found = [
-    Encounter { pair: (0, 1), cause: :walk, start: 2, ticks: 9, delay: 0, lapsed: 1 },
-    Encounter { pair: (1, 2), cause: :walk, start: 3, ticks: 9, delay: 1, lapsed: 1 },
-    Encounter { pair: (0, 2), cause: :walk, start: 4, ticks: 1 },
-    Encounter { pair: (0, 1), cause: :walk, start: 20, ticks: 9, delay: 4 },
-    Encounter { pair: (0, 2), cause: :join, start: 30, ticks: 9, delay: 1, lapsed: 6 },
-    Encounter { pair: (1, 2), cause: :join, start: 40, ticks: 5 },
+    Encounter { pair: (0, 1), cause: :walk, start: 2, outcome: :on_time, ticks: 9, lost_touch: 1 },
+    Encounter { pair: (1, 2), cause: :walk, start: 3, outcome: :late(1), ticks: 9, lost_touch: 1 },
+    Encounter { pair: (0, 2), cause: :walk, start: 4, outcome: :missed, ticks: 1 },
+    Encounter { pair: (0, 1), cause: :walk, start: 20, outcome: :late(4), ticks: 9 },
+    Encounter { pair: (0, 2), cause: :join, start: 30, outcome: :late(1), ticks: 9, lost_touch: 6 },
+    Encounter { pair: (1, 2), cause: :join, start: 40, outcome: :missed, ticks: 5 },
   ]
 
   connections = [
