@@ -73,25 +73,37 @@ fn Settings.check_in_run(self, tick: Tick, line: Int) {
   }
 }
 
-fn Settings.read(edit self, line: Line) {
+// The settings so far. Any line may still change `ticks`, so the warmup can't be checked yet.
+type Setup { settings: Settings = Settings {}, warmup_line: Int = 0 }
+
+fn Setup.read(edit self, line: Line) {
   match line.words {
-    ["sight", units] => @rules.sight = line.distance(units)
-    ["lookahead", ticks] => @rules.lookahead = line.ticks(ticks)
-    ["timeout", ticks] => @rules.timeout = line.ticks(ticks, least: 1)
-    ["recheck", ticks] => @rules.recheck = line.ticks(ticks)
-    ["contacts", count] => @rules.cap = line.cap(count)
-    ["ticks", ticks] => @ticks = line.ticks(ticks, least: 1)
-    ["warmup", ticks] => @warmup = line.ticks(ticks)
-    ["seed", seed] => @seed = line.int(seed, Int.min_value(), Int.max_value())
-    ["budget", messages] => @budget = line.budget(messages)
+    ["sight", units] => @settings.rules.sight = line.distance(units)
+    ["lookahead", ticks] => @settings.rules.lookahead = line.ticks(ticks)
+    ["timeout", ticks] => @settings.rules.timeout = line.ticks(ticks, least: 1)
+    ["recheck", ticks] => @settings.rules.recheck = line.ticks(ticks)
+    ["contacts", count] => @settings.rules.cap = line.cap(count)
+    ["ticks", ticks] => @settings.ticks = line.ticks(ticks, least: 1)
+    ["warmup", ticks] => {
+      @settings.warmup = line.ticks(ticks)
+      @warmup_line = line.number
+    }
+    ["seed", seed] => @settings.seed = line.int(seed, Int.min_value(), Int.max_value())
+    ["budget", messages] => @settings.budget = line.budget(messages)
     ["latency", low, high] => {
       least = line.ticks(low, least: 1)
-      @latency = Latency { least, most: line.ticks(high, least) }
+      @settings.latency = Latency { least, most: line.ticks(high, least) }
     }
     else => fail line.mistake(
       "expected a setting such as 'sight 100', or an event such as '0 join ann 5 5'"
     )
   }
+}
+
+// Checks the settings against each other, once the last has been read.
+fn Setup.finish(self) -> Settings {
+  @settings.check_in_run(@settings.warmup, @warmup_line)
+  @settings
 }
 
 // The events so far, and who is online after them. A player's id is its position in `names`.
@@ -169,22 +181,20 @@ table usage(verb: Str) -> Str {
 }
 
 pub fn parse(text: Str) -> Script {
-  var settings = Settings {}, timed = List<(Tick, Line)>(), warmup_line = 0
+  var setup = Setup {}, timed = List<(Tick, Line)>()
   with_line_feeds = text.replace("\r\n", "\n").replace("\r", "\n")
   for index, raw in with_line_feeds.trim_prefix("\u{feff}").lines() {
     line = Line { number: index + 1, words: raw.cut('#').0.words().list() }
     first = line.words.first() else continue
-    if first == "warmup" { warmup_line = line.number }
-    if first[0].is_letter() { settings.read(line) } else { timed.push((line.ticks(first), line)) }
+    if first[0].is_letter() { setup.read(line) } else { timed.push((line.ticks(first), line)) }
   }
 
   timed.sort_by(((tick, _)) => tick)
   var timeline = Timeline {}
   for (tick, line) in timed {
-    settings.check_in_run(tick, line.number)
+    setup.settings.check_in_run(tick, line.number)
     for action in timeline.actions(line) { timeline.events.push(Event { tick, action }) }
   }
 
-  settings.check_in_run(settings.warmup, warmup_line)
-  Script { settings, names: timeline.names.keys(), events: timeline.events }
+  Script { settings: setup.finish(), names: timeline.names.keys(), events: timeline.events }
 }
