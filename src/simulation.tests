@@ -242,19 +242,46 @@ test "the warmup leaves the counts of connections, messages and searches alone" 
 
 // A model of a whole run's results. It moves the players itself, and only asks the simulator for
 // each client's contacts and the reports that it holds, by playing the script up to each tick.
-type Act =
+pub type Act =
   | place(Who, Spot, Spot)
   | steer(Who, Spot, Spot)
   | leave(Who)
   | lose(network.Percent)
   | rest
 
+// Three acts at each of 20 ticks.
+pub type Acts = [[Act; 3]; 20]
+
 data Body { x: Int, y: Int, east: Int = 0, north: Int = 0, arrival: Arrival, joined: Int }
 
 // Who is online at one tick, and their clients.
-data Frame { now: Int, bodies: Map<PlayerId, Body>, clients: Map<PlayerId, Client> }
+pub type Frame { now: Int, bodies: Map<PlayerId, Body>, clients: Map<PlayerId, Client> }
 
-type Stage { script: Text, ids: Map<Int, PlayerId> = Map(), bodies: Map<PlayerId, Body> = Map() }
+// Turns drawn acts into a script, and works out where they leave everyone.
+pub type Stage {
+  events: Text = "",
+  ids: Map<Int, PlayerId> = Map(),
+  bodies: Map<PlayerId, Body> = Map(),
+  history: List<Scene> = [],
+}
+
+// A script that ends with some tick, and who is online then.
+data Scene { script: Text, bodies: Map<PlayerId, Body> }
+
+pub fn Stage.new(acts: Acts) -> Stage {
+  var stage = Stage {}
+  for now, each in acts {
+    for _, edit body in stage.bodies {
+      body = Body { ..body, x: body.x + body.east, y: body.y + body.north, arrival: :walk }
+    }
+
+    for act in each { stage.perform(now, act) }
+    script = "timeout 5\nrecheck 4\nticks {now + 1}\n{stage.events}"
+    stage.history.push(Scene { script, bodies: stage.bodies })
+  }
+
+  stage
+}
 
 fn Stage.perform(edit self, now: Int, act: Act) {
   match act {
@@ -265,29 +292,31 @@ fn Stage.perform(edit self, now: Int, act: Act) {
       arrival: Arrival = if is_new { :join } else { :teleport }
       joined = @bodies.get(id)?.joined else now
       @bodies[id] = Body { x: 30 * x, y: 40 * y, arrival, joined }
-      @script += "{now} {verb} p{id} {30 * x} {40 * y}\n"
+      @events += "{now} {verb} p{id} {30 * x} {40 * y}\n"
     }
     :steer(who, east, north) => if @ids.get(who) is some(id) and @bodies.has(id) {
       @bodies[id] = Body { ..@bodies[id], east: 10 * east, north: 10 * north }
-      @script += "{now} walk p{id} {10 * east} {10 * north}\n"
+      @events += "{now} walk p{id} {10 * east} {10 * north}\n"
     }
     :leave(who) => if @ids.get(who) is some(id) and @bodies.swap_remove(id) is not none {
-      @script += "{now} disconnect p{id}\n"
+      @events += "{now} disconnect p{id}\n"
     }
-    :lose(percent) => @script += "{now} loss {percent}\n"
+    :lose(percent) => @events += "{now} loss {percent}\n"
     :rest => {}
   }
 }
 
-fn Stage.play_tick(edit self, now: Int, acts: [Act], seed: Int) -> Frame {
-  for _, edit body in @bodies {
-    body = Body { ..body, x: body.x + body.east, y: body.y + body.north, arrival: :walk }
-  }
+pub fn Stage.script(self) -> Text { @history[@history.size - 1].script }
 
-  for act in acts { @perform(now, act) }
-  so_far = play(script.parse("{@script}ticks {now + 1}"), seed)
-  clients = Map.of_pairs(so_far.online.map((id, player) => (id, player.client)))
-  Frame { now, bodies: @bodies, clients }
+pub fn Stage.frames(self, seed: Int) -> List<Frame> {
+  List.filled_by(@history.size, now => {
+    scene = @history[now]
+    Frame { now, bodies: scene.bodies, clients: clients_after(scene.script, seed) }
+  })
+}
+
+pub fn clients_after(text: Str, seed: Int) -> Map<PlayerId, Client> {
+  Map.of_pairs(play(script.parse(text), seed).online.map((id, player) => (id, player.client)))
 }
 
 fn Frame.contacts_of(self, id: PlayerId) -> List<PlayerId> { @clients[id].contacts.keys().sorted() }
@@ -302,13 +331,13 @@ fn Frame.thinks_near(self, id: PlayerId, other: PlayerId) -> Bool {
   east.pow(2) + north.pow(2) <= 100 * 100
 }
 
-fn Frame.are_in_touch(self, a: PlayerId, b: PlayerId) -> Bool {
+pub fn Frame.are_in_touch(self, a: PlayerId, b: PlayerId) -> Bool {
   @thinks_near(a, b) and @thinks_near(b, a)
 }
 
 // If the two are in sight, the ticks at which they joined, which tell their clients from earlier
 // ones.
-fn Frame.clients_in_sight(self, a: PlayerId, b: PlayerId) -> (Int, Int)? {
+pub fn Frame.clients_in_sight(self, a: PlayerId, b: PlayerId) -> (Int, Int)? {
   one = try @bodies.get(a)
   two = try @bodies.get(b)
   if (one.x - two.x).pow(2) + (one.y - two.y).pow(2) > 100 * 100 { return none }
@@ -365,13 +394,10 @@ fn modeled_encounters(frames: [Frame], a: PlayerId, b: PlayerId) -> List<Encount
   found
 }
 
-test "a run's connection counts and encounters agree with a model" (
-  acts: [[Act; 3]; 20],
-  seed: Int,
-) {
-  var stage = Stage { script: "timeout 5\nrecheck 4\n" }, frames = List<Frame>()
-  for now, each in acts { frames.push(stage.play_tick(now, each, seed)) }
-  results = played("{stage.script}ticks {acts.size}", seed)
+test "a run's connection counts and encounters agree with a model" (acts: Acts, seed: Int) {
+  stage = Stage(acts)
+  frames = stage.frames(seed)
+  results = played(stage.script(), seed)
   players = stage.ids.size
   expect results.connections == List.filled_by(players, id => modeled_connections(frames, id))
 
@@ -386,14 +412,14 @@ test "a run's connection counts and encounters agree with a model" (
 type Warmup = Int where 0 <= it < 20
 
 test "a report's figures add up to each pair's ticks out of touch, from the warmup on" (
-  acts: [[Act; 3]; 20],
+  acts: Acts,
   drawn: Warmup,
   seed: Int,
 ) {
-  var stage = Stage { script: "timeout 5\nrecheck 4\n" }, frames = List<Frame>()
-  for now, each in acts { frames.push(stage.play_tick(now, each, seed)) }
+  stage = Stage(acts)
+  frames = stage.frames(seed)
   warmup = each(0, drawn)
-  plan = script.parse("{stage.script}ticks {acts.size}\nwarmup {warmup}")
+  plan = script.parse("{stage.script()}warmup {warmup}")
   results = run(plan, seed)
   report = summary.overview(plan, results, results.encounters.size)
   for a in 0..plan.names.size {
@@ -458,8 +484,8 @@ test "a teleport's search doesn't wait behind the line" (seed: Int) {
 
 test "a far lookout of a player who is over budget keeps hearing from it" (seed: Int) {
   text = "0 crowd fan 5 0 0 20 0\n0 join ann 100 0\n0 join far 9000 0\n30 budget ann 1\nrecheck 0"
-  world = play(script.parse(text), seed)
-  expect world.online[6].client.view.any(seen => seen.report.player == 5 and seen.is_confirmed)
+  expect clients_after(text, seed)[6].view
+    .any(seen => seen.report.player == 5 and seen.is_confirmed)
 }
 
 // Bob's greeting waits from tick 5, and he leaves at tick 9.
@@ -476,22 +502,13 @@ test "the warmup leaves ticks out of the loads, but not out of a wait or of what
   }
 }
 
-fn script_of(acts: [[Act; 3]]) -> Text {
-  var stage = Stage { script: "timeout 5\nrecheck 4\nticks {acts.size}\n" }
-  for now, each in acts {
-    for act in each { stage.perform(now, act) }
-  }
-
-  stage.script
-}
-
 fn Results.loads(self) -> List<Load> { @uploads?.loads else panic("a budget was given") }
 
 test "a budget that's just enough only adds its own figures, and any less holds a message back" (
-  acts: [[Act; 3]; 20],
+  acts: Acts,
   seed: Int,
 ) {
-  text = script_of(acts)
+  text = Stage(acts).script()
   most = played("{text}budget 1000000000", seed).loads().map(load => load.peak).max() else 0
   results = played("{text}budget {most}", seed)
   expect Results { ..results, uploads: none } == played(text, seed)
@@ -505,11 +522,11 @@ test "a budget that's just enough only adds its own figures, and any less holds 
 }
 
 test "the loads add up to what the network carried, and the warmup changes only the figures" (
-  acts: [[Act; 3]; 20],
+  acts: Acts,
   budget: Who,
   seed: Int,
 ) {
-  text = "{script_of(acts)}budget {budget}\n"
+  text = "{Stage(acts).script()}budget {budget}\n"
   whole = played(text, seed)
   expect whole.loads().sum(load => load.total) == whole.messages_sent
   expect whole.loads().map(load => load.ticks) == whole.connections.map(each => each.ticks)
