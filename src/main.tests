@@ -3,7 +3,7 @@ import server/scenarios { CommandResult, run_command }
 
 const crossing: [u8] = embed "../examples/crossing.txt"
 
-fn with_tool(scene: fn()) {
+pub fn with_tool(scene: fn()) {
   scenarios.run(main, autostart: false, files: [("in", crossing.utf8_lossy())], scene)
 }
 
@@ -794,114 +794,6 @@ test "a bad cap is a mistake in the script" with scenarios {
   })
 }
 
-test "a warmup doesn't hide a blackout that comes after it" with scenarios {
-  input = "ticks 200\nwarmup 10\n0 crowd f 10 0 0 10 0\n30 loss 100\n"
-  expect_report("--top 2", input, """
-    10 players, 200 ticks
-    Encounters that began before tick 10 count only for lost touch from then on.
-
-    Encounters      total   on time      late    missed mean late
-    by walk             0         0         0         0         -
-    by teleport         0         0         0         0         -
-    by join             0         0         0         0         -
-
-    Late introductions: 0
-
-    Missed encounters: 0
-
-    Lost touch: 45
-      tick 0: f1 and f2, by join, out of touch for 150 ticks
-      tick 0: f1 and f3, by join, out of touch for 150 ticks
-      and 43 more
-
-    Connections per player: mean 2.0, peak 9 (f1)
-    Messages: 4501 sent, 2100 lost
-    Searches: 310
-    """)
-}
-
-test "an earlier encounter loses touch from the warmup on, even if it never had it" with scenarios {
-  input = """
-    latency 1 1
-    ticks 120
-    warmup 60
-    0 join gus 3000 0
-    0 join ann 0 0
-    0 join bob 5 0
-    0 join eve 2000 0
-    0 join fay 2005 0
-    0 join ida 4000 0
-    0 join cy 1000 0
-    10 loss fay 100
-    35 loss fay 0
-    30 loss bob 100
-    70 loss bob 0
-    50 join jo 4005 0
-    50 loss jo 100
-    60 disconnect jo
-    59 join dee 1005 0
-    59 loss dee 100
-    80 disconnect dee
-    60 join hal 3005 0
-    80 loss hal 100
-    """
-  expect_report("", input, """
-    10 players, 120 ticks
-    Encounters that began before tick 60 count only for lost touch from then on.
-
-    Encounters      total   on time      late    missed mean late
-    by walk             0         0         0         0         -
-    by teleport         0         0         0         0         -
-    by join             1         0         1         0      12.0
-
-    Late introductions: 1
-      tick 60: gus and hal, by join, 12 ticks late
-
-    Missed encounters: 0
-
-    Lost touch: 3
-      tick 59: cy and dee, by join, out of touch for 20 ticks
-      tick 60: gus and hal, by join, out of touch for 20 ticks
-      tick 0: ann and bob, by join, out of touch for 12 ticks
-
-    Connections per player: mean 1.5, peak 5 (gus)
-    Messages: 1528 sent, 260 lost
-    Searches: 39
-    """)
-}
-
-test "a warmup at the last tick counts that one tick" with scenarios {
-  input = """
-    warmup 500
-    warmup 199
-    latency 1 1
-    0 join ann 0 0
-    0 join bob 5 0
-    30 loss 100
-    ticks 200
-    """
-  expect_report("", input, """
-    2 players, 200 ticks
-    Encounters that began before tick 199 count only for lost touch from then on.
-
-    Encounters      total   on time      late    missed mean late
-    by walk             0         0         0         0         -
-    by teleport         0         0         0         0         -
-    by join             0         0         0         0         -
-
-    Late introductions: 0
-
-    Missed encounters: 0
-
-    Lost touch: 1
-      tick 0: ann and bob, by join, out of touch for 1 tick
-
-    Connections per player: mean 0.2, peak 1 (ann)
-    Messages: 160 sent, 100 lost
-    Searches: 62
-    """)
-}
-
 test "a client who is alone searches again as soon as recheck says" with scenarios {
   input = """
     ticks 300
@@ -953,14 +845,4 @@ test "with recheck 0, a client who is alone still searches" with scenarios {
     Messages: 0 sent, 0 lost
     Searches: 4
     """)
-}
-
-test "a warmup that covers the whole run is a mistake" with scenarios {
-  advice = "so set 'ticks' higher"
-  with_tool(() => {
-    expect run_command("--budget 0", input: "warmup 500\n0 crowd f 10 0 0 10 0\n0 loss 100\n")
-      == CommandResult { exit_code: 1, stderr: "lookout: line 1: the last tick is 99, {advice}\n" }
-    expect run_command("", input: "warmup 5\n0 join ann 0 0\nwarmup 40\nticks 40\n")
-      == CommandResult { exit_code: 1, stderr: "lookout: line 3: the last tick is 39, {advice}\n" }
-  })
 }

@@ -1,28 +1,7 @@
-import ./summary
-
-fn played(text: Str, seed: Int) -> Results { run(script.parse(text), seed) }
-
-fn Results.outcomes(self, a: PlayerId, b: PlayerId) -> List<Outcome> {
-  @encounters.filter(each => each.pair == (a, b)).map(each => each.outcome)
-}
-
-// The encounters that the report's table counts.
-fn Results.in_table(self) -> List<Encounter> {
-  @encounters.filter(each => each.outcome is not :carried_over)
-}
-
-// Ann and Bob run past each other. Cy stands between them, so neither is the other's lookout.
-const head_on = """
-  recheck 0
-  0 join ann -500 0
-  0 join bob 500 0
-  0 join cy 0 0
-  40 walk ann 10 0
-  40 walk bob -10 0
-  """
+import ./runs/helpers { head_on, in_table, loads_of, outcomes, played }
 
 test "a neighbor introduces converging players on time" (seed: Int) {
-  expect played(head_on, seed).outcomes(0, 1) == [:on_time]
+  expect outcomes(played(head_on, seed), 0, 1) == [:on_time]
 }
 
 test "a neighbor introduces players who converge along the world's edge" (seed: Int) {
@@ -34,7 +13,7 @@ test "a neighbor introduces players who converge along the world's edge" (seed: 
     40 walk ann 1000 10
     40 walk bob 0 -10
     """
-  expect played(text, seed).outcomes(0, 1) == [:on_time]
+  expect outcomes(played(text, seed), 0, 1) == [:on_time]
 }
 
 // Cy watches Bob, but Bob greets only Dee, who is nearer in that sector and has silently left.
@@ -48,15 +27,15 @@ test "a neighbor introduces both players, even if one of them doesn't greet it" 
     60 walk ann -10 0
     74 disconnect dee
     """
-  expect played(text, seed).outcomes(0, 1) == [:on_time]
+  expect outcomes(played(text, seed), 0, 1) == [:on_time]
 }
 
 test "without a lookahead the introduction is late" (seed: Int) {
-  expect played("{head_on}\nlookahead 0", seed).outcomes(0, 1) is [:late(_)]
+  expect outcomes(played("{head_on}\nlookahead 0", seed), 0, 1) is [:late(_)]
 }
 
 test "a player whose link is dead misses the encounter" (seed: Int) {
-  expect played("{head_on}\n30 loss bob 100", seed).outcomes(0, 1) == [:missed]
+  expect outcomes(played("{head_on}\n30 loss bob 100", seed), 0, 1) == [:missed]
 }
 
 // Players 0 to 19 stand in a row, 300 apart, so that each is the only link between its neighbors.
@@ -93,7 +72,7 @@ test "everyone finds their way back after a blackout that outlasts the timeout" 
 }
 
 type Spot = Int where -4 <= it <= 4
-type Who = Int where 0 <= it <= 7
+pub type Who = Int where 0 <= it <= 7
 type Upset = appear(Who, Spot, Spot) | dash(Who, Spot, Spot) | vanish(Who) | loss(network.Percent)
 
 // The spots are on a grid, so there are ties, shared spots and players on sector boundaries.
@@ -134,28 +113,11 @@ test "once things calm down, everyone in sight is connected, and nobody who has 
   }
 }
 
-test "only the encounters that began before the warmup stay out of the table" {
-  text = "warmup 5\n0 join a 0 0\n4 join b 0 0\n5 join c 0 0"
-  expect played(text, 1).in_table().map(each => each.pair) == [(0, 2), (1, 2)]
-}
-
-test "touch that's lost after the warmup counts, even if the encounter began before its end" {
-  text = "warmup 5\nlatency 1 1\n0 join a 0 0\n4 join b 0 0\n5 join c 0 0\n30 loss 100"
-  results = played(text, 1)
-  expect results.in_table().map(each => (each.pair, each.lost_touch))
-    == [((0, 2), 50), ((1, 2), 50)]
-
-  // These two are first in touch at tick 6, so tick 5 counts as well.
-  carried_over = results.encounters.filter(each => each.outcome is :carried_over)
-  expect carried_over.map(each => (each.pair, each.lost_touch)) == [((0, 1), 51)]
-  expect played("{text}\nwarmup 0", 1).outcomes(0, 1) == [:late(2)]
-}
-
 const settled_crowd = "ticks 200\nwarmup 50\n0 crowd fan 50 0 0 300 4\n"
 
 test "a settled crowd misses nobody, and looking ahead more than halves what's late" {
-  ahead = played(settled_crowd, 1).in_table()
-  blind = played("{settled_crowd}lookahead 0", 1).in_table()
+  ahead = in_table(played(settled_crowd, 1))
+  blind = in_table(played("{settled_crowd}lookahead 0", 1))
   expect ahead.size > 200 and ahead.all(each => each.outcome is not :missed)
   expect 2 * ahead.count(each => each.outcome is :late(_))
     < blind.count(each => each.outcome is :late(_))
@@ -175,7 +137,7 @@ test "in a settled crowd where nobody turns, every introduction is on time" {
     text += "0 walk p{at} {rng.between(-4, 4)} {rng.between(-4, 4)}\n"
   }
 
-  found = played(text, 1).in_table()
+  found = in_table(played(text, 1))
   expect found.size > 50 and found.all(each => each.outcome is :on_time)
 }
 
@@ -210,13 +172,13 @@ test "a player keeps its only contact through a teleport, however far" (seed: In
 
 test "a player who joins again keeps its link's loss, and remembers nobody" (seed: Int) {
   text = "0 join ann 0 0\n0 join bob 9 0\n20 loss bob 100\n25 disconnect bob\n26 join bob 9 0\n"
-  expect played(text, seed).outcomes(0, 1) is [:late(_), :missed]
+  expect outcomes(played(text, seed), 0, 1) is [:late(_), :missed]
   expect played("{text}ticks 27", seed).connections.map(each => each.at_end) == [[1], []]
 }
 
 test "a player who drops and is back at the same tick has to be found again" (seed: Int) {
   text = "0 join ann 0 0\n0 join bob 5 0\n30 loss 100\n40 disconnect bob\n40 join bob 5 0"
-  expect played(text, seed).outcomes(0, 1) is [:late(_), :missed]
+  expect outcomes(played(text, seed), 0, 1) is [:late(_), :missed]
 }
 
 test "a message for a player who has left isn't counted as lost" (seed: Int) {
@@ -231,13 +193,6 @@ test "a crowd's member who is told to walk stops wandering" (seed: Int) {
 test "a crowd's member who teleports heads back toward its square" {
   text = "ticks 400\n0 crowd fan 1 0 0 10 20\n0 teleport fan1 300 300\n0 join ann 0 0"
   expect played(text, each(0..10)).encounters.map(each => each.cause) == [:walk]
-}
-
-test "the warmup leaves the counts of connections, messages and searches alone" (seed: Int) {
-  whole = played("{head_on}\n0 loss 10", seed)
-  last = played("{head_on}\n0 loss 10\nwarmup 99", seed)
-  expect last == Results { ..whole, encounters: last.encounters }
-  expect last.encounters.all(each => each.outcome is :carried_over and each.lost_touch == 0)
 }
 
 // A model of a whole run's results. It moves the players itself, and only asks the simulator for
@@ -409,31 +364,6 @@ test "a run's connection counts and encounters agree with a model" (acts: Acts, 
   expect results.encounters.sorted_by(each => each.pair) == expected
 }
 
-type Warmup = Int where 0 <= it < 20
-
-test "a report's figures add up to each pair's ticks out of touch, from the warmup on" (
-  acts: Acts,
-  drawn: Warmup,
-  seed: Int,
-) {
-  stage = Stage(acts)
-  frames = stage.frames(seed)
-  warmup = each(0, drawn)
-  plan = script.parse("{stage.script()}warmup {warmup}")
-  results = run(plan, seed)
-  report = summary.overview(plan, results, results.encounters.size)
-  for a in 0..plan.names.size {
-    for b in a + 1..plan.names.size {
-      figures = report.lines()
-        .filter(line => line.contains(": p{a} and p{b},"))
-        .flat_map(line => line.words().filter_map(word => word.to_int()))
-      expect figures.sum() == frames[warmup..].count(
-        frame => frame.clients_in_sight(a, b) is not none and not frame.are_in_touch(a, b)
-      )
-    }
-  }
-}
-
 test "a mutual contact counts once, over the ticks for which the player was online" {
   // Ann's search reaches Bob at tick 1, and his reaches her. She last hears of him from tick 9, and
   // so forgets him at tick 15. He is back at tick 18, and she hears of it at tick 19.
@@ -453,13 +383,13 @@ test "a teleport next to one's lookout is missed if no message gets through" {
 test "a budget of 0 sends nothing, though searches still start" (seed: Int) {
   results = played("budget 0\nticks 10\n0 join ann 0 0\n0 join bob 5 0", seed)
   expect results.messages_sent == 0 and results.searches == 4
-  expect results.outcomes(0, 1) == [:missed]
+  expect outcomes(results, 0, 1) == [:missed]
 }
 
 test "a player's own budget overrides everyone's, even after it joins again" (seed: Int) {
   text = "0 join ann 0 0\n0 join bob 5 0\n0 budget * 9\n20 disconnect bob\n50 join bob 5 0\n"
-  expect played("{text}budget 0", seed).outcomes(0, 1) is [:late(_), :late(_)]
-  expect played("{text}budget 9\n10 budget bob 0", seed).outcomes(0, 1) is [:late(_), :missed]
+  expect outcomes(played("{text}budget 0", seed), 0, 1) is [:late(_), :late(_)]
+  expect outcomes(played("{text}budget 9\n10 budget bob 0", seed), 0, 1) is [:late(_), :missed]
 }
 
 test "a lost message uses budget" (seed: Int) {
@@ -479,7 +409,7 @@ test "a teleport's search doesn't wait behind the line" (seed: Int) {
     50 budget ann 1
     60 teleport ann 2000 50
     """
-  expect played(text, seed).outcomes(8, 9) == [:late(1)]
+  expect outcomes(played(text, seed), 8, 9) == [:late(1)]
 }
 
 test "a far lookout of a player who is over budget keeps hearing from it" (seed: Int) {
@@ -488,32 +418,16 @@ test "a far lookout of a player who is over budget keeps hearing from it" (seed:
     .any(seen => seen.report.player == 5 and seen.is_confirmed)
 }
 
-// Bob's greeting waits from tick 5, and he leaves at tick 9.
-test "the warmup leaves ticks out of the loads, but not out of a wait or of what's unsent" {
-  text = "latency 1 1\nticks 12\nwarmup 7\n0 join ann 0 0\n0 join bob 5 0\n5 budget bob 0\n9 disconnect bob"
-  expect played(text, 1).uploads == Uploads {
-    replaced: 3,
-    dropped: 1,
-    waiting: 0,
-    loads: [
-      Load { ticks: 5, total: 5, peak: 1 },
-      Load { ticks: 2, ticks_behind: 2, longest_wait: 4 },
-    ],
-  }
-}
-
-fn Results.loads(self) -> List<Load> { @uploads?.loads else panic("a budget was given") }
-
 test "a budget that's just enough only adds its own figures, and any less holds a message back" (
   acts: Acts,
   seed: Int,
 ) {
   text = Stage(acts).script()
-  most = played("{text}budget 1000000000", seed).loads().map(load => load.peak).max() else 0
+  most = loads_of(played("{text}budget 1000000000", seed)).map(load => load.peak).max() else 0
   results = played("{text}budget {most}", seed)
   expect Results { ..results, uploads: none } == played(text, seed)
   expect results.uploads is some(Uploads { replaced: 0, dropped: 0, waiting: 0, .. })
-  expect results.loads().all(load => load.ticks_behind == 0)
+  expect loads_of(results).all(load => load.ticks_behind == 0)
   if most > 0 {
     short = played("{text}budget {most - 1}", seed)
     expect short.uploads is some(uploads)
@@ -521,30 +435,12 @@ test "a budget that's just enough only adds its own figures, and any less holds 
   }
 }
 
-test "the loads add up to what the network carried, and the warmup changes only the figures" (
-  acts: Acts,
-  budget: Who,
-  seed: Int,
-) {
+test "the loads add up to what the network carried" (acts: Acts, budget: Who, seed: Int) {
   text = "{Stage(acts).script()}budget {budget}\n"
   whole = played(text, seed)
-  expect whole.loads().sum(load => load.total) == whole.messages_sent
-  expect whole.loads().map(load => load.ticks) == whole.connections.map(each => each.ticks)
-  expect whole.loads().all(load => load.peak <= budget)
-
-  last = played("{text}warmup 19", seed)
-  for id, load in last.loads() {
-    expect load.ticks == if whole.connections[id].at_end is none { 0 } else { 1 }
-    expect load == Load {}
-      or (load.ticks == 1 and load.total == load.peak and load.ticks_behind <= 1)
-  }
-
-  expect last.in_table() == whole.encounters.filter(each => each.start == 19)
-  expect last == Results {
-    ..whole,
-    encounters: last.encounters,
-    uploads: whole.uploads.map(its => Uploads { ..its, loads: last.loads() }),
-  }
+  expect loads_of(whole).sum(load => load.total) == whole.messages_sent
+  expect loads_of(whole).map(load => load.ticks) == whole.connections.map(each => each.ticks)
+  expect loads_of(whole).all(load => load.peak <= budget)
 }
 
 test "under a cap, a crowd on one spot keeps a player who walks off, and sees it coming back" {
@@ -561,7 +457,7 @@ test "under a cap, a crowd on one spot keeps a player who walks off, and sees it
     expect fan.at_end is some(chosen) and chosen.size == 16 and chosen.has(0)
   }
 
-  met = played("{text}\nticks 130\n80 walk ann -20 0", seed).in_table()
+  met = in_table(played("{text}\nticks 130\n80 walk ann -20 0", seed))
   expect met.size == 25 and met.all(each => each.outcome is :on_time)
 }
 
