@@ -1,42 +1,16 @@
 // These tests run the real main on a simulated machine.
 import server/scenarios { CommandResult, run_command }
+import ./runs/helpers { report_for, saved_report }
 
-const crossing: [u8] = embed "../examples/crossing.txt"
+pub const crossing: [u8] = embed "../examples/crossing.txt"
 
 pub fn with_tool(scene: fn()) {
   scenarios.run(main, autostart: false, files: [("in", crossing.utf8_lossy())], scene)
 }
 
-const crossing_report = """
-  5 players, 120 ticks
-
-  Encounters      total   on time      late    missed mean late
-  by walk             3         3         0         0         -
-  by teleport         2         0         1         1       3.0
-  by join             0         0         0         0         -
-
-  Late introductions: 1
-    tick 50: bob and dee, by teleport, 3 ticks late
-
-  Missed encounters: 1
-    tick 60: cy and eve, by teleport, in sight for 10 ticks
-
-  Lost touch: 0
-
-  Connections per player: mean 1.9, peak 4 (ann)
-  Messages: 1093 sent, 129 lost
-  Searches: 19
-
-  ann: mean 2.1, peak 4, ends with cy dee
-  bob: mean 1.8, peak 3, ends with cy
-  cy: mean 2.3, peak 3, ends with ann bob
-  dee: mean 1.3, peak 3, ends with ann
-  eve: mean 2.0, peak 4, ends offline
-  """
-
 test "the example's report" with scenarios {
   with_tool(() => {
-    expect run_command("in --players") == CommandResult { stdout: "{crossing_report}\n" }
+    expect run_command("in --players") == CommandResult { stdout: saved_report("crossing") }
   })
 }
 
@@ -285,272 +259,6 @@ test "a mistake's line number counts each kind of line end once" with scenarios 
   })
 }
 
-test "--budget takes the setting's place, and a player's own budget overrides it" with scenarios {
-  input = "0 crowd fan 5 0 0 20 1\n30 budget fan1 4\n"
-  with_tool(() => {
-    expected = run_command("", input: "{input}budget 2")
-    expect expected.stdout.contains("peak 4 (fan1)\n\nOver budget: 5\n")
-    expect run_command("--budget 2", input: input) == expected
-    expect run_command("--budget 2", input: "{input}budget 0") == expected
-  })
-}
-
-test "a bad budget is a wrong option, or a mistake in the script" with scenarios {
-  with_tool(() => {
-    for bad in ["-1", "1000000001", "1.5", "many"] {
-      refused = run_command("--budget {bad}", input: "0 join ann 0 0\n")
-      expect refused.exit_code == 2 and refused.stdout == "" and refused.stderr.contains("budget")
-    }
-
-    expect run_command("--budget 1", input: "budget -1").exit_code == 1
-    expect run_command("", input: "budget 4\n0 join ann 0 0\n5 budget ann -1\n") == CommandResult {
-      exit_code: 1,
-      stderr: "lookout: line 3: expected a whole number from 0 to 1000000000, but got '-1'\n",
-    }
-  })
-}
-
-test "a player with a budget of 0 keeps replacing one greeting" with scenarios {
-  input = """
-    latency 1 1
-    ticks 10
-    0 join ann 0 0
-    0 join bob 5 0
-    5 budget bob 0
-    """
-  expect_report("", input, """
-    2 players, 10 ticks
-
-    Encounters      total   on time      late    missed mean late
-    by walk             0         0         0         0         -
-    by teleport         0         0         0         0         -
-    by join             1         0         1         0       1.0
-
-    Late introductions: 1
-      tick 0: ann and bob, by join, 1 tick late
-
-    Missed encounters: 0
-
-    Lost touch: 0
-
-    Connections per player: mean 0.9, peak 1 (ann)
-    Messages: 15 sent, 0 lost
-    Searches: 2
-    Unsent: 4 replaced, 0 dropped, 1 still waiting
-    Sent per player and tick: mean 0.8, peak 1 (ann)
-
-    Over budget: 1
-      bob: longest wait 5 ticks, behind for 5 ticks
-    """)
-}
-
-test "a budget that's never exceeded only adds its lines to the example's report" with scenarios {
-  (before, _) = crossing_report.cut_text("\n\nann: ")
-  expect_report("--budget 1000000000", crossing.utf8_lossy(), """
-    {before}
-    Unsent: 0 replaced, 0 dropped, 0 still waiting
-    Sent per player and tick: mean 2.0, peak 6 (ann)
-
-    Over budget: 0
-    """)
-}
-
-test "a player who is over budget still serves its far contact" with scenarios {
-  input = """
-    latency 1 1
-    ticks 60
-    warmup 20
-    0 join mid 0 0
-    0 join n 0 90
-    0 join e 90 0
-    0 join s 0 -90
-    0 join w -90 0
-    0 join far 5000 3000
-    10 budget mid 1
-    """
-  expect_report("--players", input, """
-    6 players, 60 ticks
-    Encounters that began before tick 20 count only for lost touch from then on.
-
-    Encounters      total   on time      late    missed mean late
-    by walk             0         0         0         0         -
-    by teleport         0         0         0         0         -
-    by join             0         0         0         0         -
-
-    Late introductions: 0
-
-    Missed encounters: 0
-
-    Lost touch: 0
-
-    Connections per player: mean 3.5, peak 5 (mid)
-    Messages: 1067 sent, 0 lost
-    Searches: 12
-    Unsent: 197 replaced, 0 dropped, 4 still waiting
-    Sent per player and tick: mean 2.9, peak 5 (n)
-
-    Over budget: 1
-      mid: longest wait 5 ticks, behind for 40 ticks
-
-    mid: mean 4.8, peak 5, ends with n e s w far
-    n: mean 3.8, peak 4, ends with mid e w far
-    e: mean 3.9, peak 4, ends with mid n s far
-    s: mean 2.9, peak 3, ends with mid e w
-    w: mean 3.0, peak 4, ends with mid n s
-    far: mean 2.9, peak 3, ends with e
-    """)
-}
-
-test "a teleport's search overtakes the line" with scenarios {
-  input = """
-    latency 1 1
-    ticks 50
-    0 join ann 0 0
-    0 join bob 30 0
-    0 join cy 0 30
-    0 join dee 30 30
-    0 join eve 2000 0
-    0 join fay 2030 40
-    20 budget ann 1
-    30 teleport ann 2000 60
-    """
-  expect_report("", input, """
-    6 players, 50 ticks
-
-    Encounters      total   on time      late    missed mean late
-    by walk             0         0         0         0         -
-    by teleport         2         0         2         0       2.0
-    by join             7         0         7         0       2.1
-
-    Late introductions: 9
-      tick 0: cy and dee, by join, 3 ticks late
-      tick 0: ann and bob, by join, 2 ticks late
-      tick 0: ann and cy, by join, 2 ticks late
-      tick 0: ann and dee, by join, 2 ticks late
-      tick 0: bob and cy, by join, 2 ticks late
-      tick 0: bob and dee, by join, 2 ticks late
-      tick 0: eve and fay, by join, 2 ticks late
-      tick 30: ann and eve, by teleport, 2 ticks late
-      tick 30: ann and fay, by teleport, 2 ticks late
-
-    Missed encounters: 0
-
-    Lost touch: 0
-
-    Connections per player: mean 3.9, peak 5 (ann)
-    Messages: 1105 sent, 0 lost
-    Searches: 7
-    Unsent: 93 replaced, 1 dropped, 4 still waiting
-    Sent per player and tick: mean 3.7, peak 7 (ann)
-
-    Over budget: 1
-      ann: longest wait 4 ticks, behind for 30 ticks
-    """)
-}
-
-test "players' own budgets override the option, and outlast a disconnect" with scenarios {
-  input = """
-    latency 1 1
-    ticks 70
-    timeout 8
-    recheck 10
-    budget 50
-    0 join ann 0 0
-    0 join tab1 20 0
-    0 join tab2 0 20
-    0 join bob 20 20
-    15 budget tab* 0
-    35 budget tab1 3
-    40 disconnect tab2
-    45 join tab2 0 20
-    """
-  expect_report("--budget 2", input, """
-    4 players, 70 ticks
-
-    Encounters      total   on time      late    missed mean late
-    by walk             0         0         0         0         -
-    by teleport         0         0         0         0         -
-    by join             9         0         6         3       2.8
-
-    Late introductions: 6
-      tick 0: tab2 and bob, by join, 6 ticks late
-      tick 0: ann and tab2, by join, 3 ticks late
-      tick 0: tab1 and bob, by join, 3 ticks late
-      tick 0: ann and bob, by join, 2 ticks late
-      tick 0: tab1 and tab2, by join, 2 ticks late
-      tick 0: ann and tab1, by join, 1 tick late
-
-    Missed encounters: 3
-      tick 45: ann and tab2, by join, in sight for 25 ticks
-      tick 45: tab1 and tab2, by join, in sight for 25 ticks
-      tick 45: tab2 and bob, by join, in sight for 25 ticks
-
-    Lost touch: 5
-      tick 0: tab2 and bob, by join, out of touch for 18 ticks
-      tick 0: ann and tab2, by join, out of touch for 17 ticks
-      tick 0: tab1 and tab2, by join, out of touch for 17 ticks
-      tick 0: tab1 and bob, by join, out of touch for 16 ticks
-      tick 0: ann and tab1, by join, out of touch for 14 ticks
-
-    Connections per player: mean 2.0, peak 3 (ann)
-    Messages: 377 sent, 0 lost
-    Searches: 42
-    Unsent: 181 replaced, 22 dropped, 5 still waiting
-    Sent per player and tick: mean 1.4, peak 3 (tab1)
-
-    Over budget: 4
-      tab1: longest wait 16 ticks, behind for 34 ticks
-      tab2: longest wait 16 ticks, behind for 59 ticks
-      ann: longest wait 2 ticks, behind for 36 ticks
-      bob: longest wait 2 ticks, behind for 23 ticks
-    """)
-}
-
-test "a crowd that's over budget is listed up to --top" with scenarios {
-  input = """
-    ticks 120
-    warmup 40
-    budget 4
-    0 crowd fan 20 0 0 150 3
-    0 loss 10
-    70 teleport fan7 0 0
-    90 disconnect fan2*
-    """
-  expect_report("--top 2 --seed 3", input, """
-    20 players, 120 ticks
-    Encounters that began before tick 40 count only for lost touch from then on.
-
-    Encounters      total   on time      late    missed mean late
-    by walk            69        58        10         1       4.1
-    by teleport         4         0         4         0       3.8
-    by join             0         0         0         0         -
-
-    Late introductions: 14
-      tick 40: fan13 and fan18, by walk, 18 ticks late
-      tick 48: fan11 and fan18, by walk, 7 ticks late
-      and 12 more
-
-    Missed encounters: 1
-      tick 43: fan2 and fan16, by walk, in sight for 5 ticks
-
-    Lost touch: 12
-      tick 0: fan11 and fan16, by join, out of touch for 19 ticks
-      tick 17: fan15 and fan16, by walk, out of touch for 18 ticks
-      and 10 more
-
-    Connections per player: mean 6.8, peak 15 (fan13)
-    Messages: 8696 sent, 821 lost
-    Searches: 58
-    Unsent: 7764 replaced, 304 dropped, 66 still waiting
-    Sent per player and tick: mean 3.9, peak 4 (fan1)
-
-    Over budget: 20
-      fan1: longest wait 4 ticks, behind for 73 ticks
-      fan3: longest wait 4 ticks, behind for 79 ticks
-      and 18 more
-    """)
-}
-
 test "on one spot, a cap leaves out whoever joined last" with scenarios {
   input = "contacts 16\nticks 20\nlatency 1 1\n0 crowd f 18 0 0 0 0\n"
   expect_report("--top 0 --players", input, """
@@ -778,7 +486,8 @@ test "a waiting greeting to a peer who is left out is dropped" with scenarios {
 }
 
 test "a cap that's never exceeded leaves the example's report alone" with scenarios {
-  expect_report("--players", "contacts 1000000000\n{crossing.utf8_lossy()}", crossing_report)
+  expect report_for("--players", "contacts 1000000000\n{crossing.utf8_lossy()}")
+    == saved_report("crossing")
 }
 
 test "a bad cap is a mistake in the script" with scenarios {

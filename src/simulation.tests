@@ -380,69 +380,6 @@ test "a teleport next to one's lookout is missed if no message gets through" {
   expect played(text, 1).encounters.map(each => (each.outcome, each.ticks)) == [(:missed, 20)]
 }
 
-test "a budget of 0 sends nothing, though searches still start" (seed: Int) {
-  results = played("budget 0\nticks 10\n0 join ann 0 0\n0 join bob 5 0", seed)
-  expect results.messages_sent == 0 and results.searches == 4
-  expect outcomes(results, 0, 1) == [:missed]
-}
-
-test "a player's own budget overrides everyone's, even after it joins again" (seed: Int) {
-  text = "0 join ann 0 0\n0 join bob 5 0\n0 budget * 9\n20 disconnect bob\n50 join bob 5 0\n"
-  expect outcomes(played("{text}budget 0", seed), 0, 1) is [:late(_), :late(_)]
-  expect outcomes(played("{text}budget 9\n10 budget bob 0", seed), 0, 1) is [:late(_), :missed]
-}
-
-test "a lost message uses budget" (seed: Int) {
-  results = played("budget 1\nticks 15\n0 crowd fan 5 0 0 20 0\n10 loss 100", seed)
-  expect results.messages_lost == 5 * 5
-}
-
-// Ann has a line of greetings to her old neighbors when she jumps to Eve, who is her lookout.
-test "a teleport's search doesn't wait behind the line" (seed: Int) {
-  text = """
-    latency 1 1
-    recheck 0
-    ticks 70
-    0 crowd fan 8 0 0 20 0
-    0 join eve 2000 0
-    0 join ann 100 0
-    50 budget ann 1
-    60 teleport ann 2000 50
-    """
-  expect outcomes(played(text, seed), 8, 9) == [:late(1)]
-}
-
-test "a far lookout of a player who is over budget keeps hearing from it" (seed: Int) {
-  text = "0 crowd fan 5 0 0 20 0\n0 join ann 100 0\n0 join far 9000 0\n30 budget ann 1\nrecheck 0"
-  expect clients_after(text, seed)[6].view
-    .any(seen => seen.report.player == 5 and seen.is_confirmed)
-}
-
-test "a budget that's just enough only adds its own figures, and any less holds a message back" (
-  acts: Acts,
-  seed: Int,
-) {
-  text = Stage(acts).script()
-  most = loads_of(played("{text}budget 1000000000", seed)).map(load => load.peak).max() else 0
-  results = played("{text}budget {most}", seed)
-  expect Results { ..results, uploads: none } == played(text, seed)
-  expect results.uploads is some(Uploads { replaced: 0, dropped: 0, waiting: 0, .. })
-  expect loads_of(results).all(load => load.ticks_behind == 0)
-  if most > 0 {
-    short = played("{text}budget {most - 1}", seed)
-    expect short.uploads is some(uploads)
-      and (uploads.replaced > 0 or uploads.loads.any(load => load.ticks_behind > 0))
-  }
-}
-
-test "the loads add up to what the network carried" (acts: Acts, budget: Who, seed: Int) {
-  text = "{Stage(acts).script()}budget {budget}\n"
-  whole = played(text, seed)
-  expect loads_of(whole).sum(load => load.total) == whole.messages_sent
-  expect loads_of(whole).map(load => load.ticks) == whole.connections.map(each => each.ticks)
-  expect loads_of(whole).all(load => load.peak <= budget)
-}
-
 test "under a cap, a crowd on one spot keeps a player who walks off, and sees it coming back" {
   seed = each(0..5)
   text = """
