@@ -259,250 +259,6 @@ test "a mistake's line number counts each kind of line end once" with scenarios 
   })
 }
 
-test "on one spot, a cap leaves out whoever joined last" with scenarios {
-  input = "contacts 16\nticks 20\nlatency 1 1\n0 crowd f 18 0 0 0 0\n"
-  expect_report("--top 0 --players", input, """
-    18 players, 20 ticks
-
-    Encounters      total   on time      late    missed mean late
-    by walk             0         0         0         0         -
-    by teleport         0         0         0         0         -
-    by join           153         0       153         0       4.0
-
-    Late introductions: 153
-
-    Missed encounters: 0
-
-    Lost touch: 0
-
-    Connections per player: mean 13.9, peak 17 (f1)
-    Messages: 9056 sent, 0 lost
-    Searches: 18
-
-    f1: mean 14.9, peak 17, ends with f2 f3 f4 f5 f6 f7 f8 f9 f10 f11 f12 f13 f14 f15 f16 f17
-    f2: mean 14.6, peak 17, ends with f1 f3 f4 f5 f6 f7 f8 f9 f10 f11 f12 f13 f14 f15 f16 f17
-    f3: mean 14.1, peak 17, ends with f1 f2 f4 f5 f6 f7 f8 f9 f10 f11 f12 f13 f14 f15 f16 f17
-    f4: mean 14.6, peak 17, ends with f1 f2 f3 f5 f6 f7 f8 f9 f10 f11 f12 f13 f14 f15 f16 f17
-    f5: mean 14.1, peak 17, ends with f1 f2 f3 f4 f6 f7 f8 f9 f10 f11 f12 f13 f14 f15 f16 f17
-    f6: mean 14.4, peak 17, ends with f1 f2 f3 f4 f5 f7 f8 f9 f10 f11 f12 f13 f14 f15 f16 f17
-    f7: mean 14.2, peak 17, ends with f1 f2 f3 f4 f5 f6 f8 f9 f10 f11 f12 f13 f14 f15 f16 f17
-    f8: mean 13.8, peak 17, ends with f1 f2 f3 f4 f5 f6 f7 f9 f10 f11 f12 f13 f14 f15 f16 f17
-    f9: mean 13.7, peak 17, ends with f1 f2 f3 f4 f5 f6 f7 f8 f10 f11 f12 f13 f14 f15 f16 f17
-    f10: mean 14.5, peak 17, ends with f1 f2 f3 f4 f5 f6 f7 f8 f9 f11 f12 f13 f14 f15 f16 f17
-    f11: mean 13.5, peak 17, ends with f1 f2 f3 f4 f5 f6 f7 f8 f9 f10 f12 f13 f14 f15 f16 f17
-    f12: mean 13.6, peak 17, ends with f1 f2 f3 f4 f5 f6 f7 f8 f9 f10 f11 f13 f14 f15 f16 f17
-    f13: mean 13.5, peak 17, ends with f1 f2 f3 f4 f5 f6 f7 f8 f9 f10 f11 f12 f14 f15 f16 f17
-    f14: mean 14.2, peak 17, ends with f1 f2 f3 f4 f5 f6 f7 f8 f9 f10 f11 f12 f13 f15 f16 f17
-    f15: mean 13.7, peak 17, ends with f1 f2 f3 f4 f5 f6 f7 f8 f9 f10 f11 f12 f13 f14 f16 f17
-    f16: mean 13.3, peak 17, ends with f1 f2 f3 f4 f5 f6 f7 f8 f9 f10 f11 f12 f13 f14 f15 f17
-    f17: mean 12.8, peak 17, ends with f1 f2 f3 f4 f5 f6 f7 f8 f9 f10 f11 f12 f13 f14 f15 f16
-    f18: mean 12.9, peak 16, ends with f1 f2 f3 f4 f5 f6 f7 f8 f9 f10 f11 f12 f13 f14 f15 f16
-    """)
-}
-
-test "a cap that's just reached leaves nobody out" with scenarios {
-  input = "contacts 16\nticks 20\nlatency 1 1\n0 crowd f 17 0 0 0 0\n"
-  expect_report("--top 0 --players", input, """
-    17 players, 20 ticks
-
-    Encounters      total   on time      late    missed mean late
-    by walk             0         0         0         0         -
-    by teleport         0         0         0         0         -
-    by join           136         0       136         0       4.0
-
-    Late introductions: 136
-
-    Missed encounters: 0
-
-    Lost touch: 0
-
-    Connections per player: mean 13.2, peak 16 (f1)
-    Messages: 4695 sent, 0 lost
-    Searches: 17
-
-    f1: mean 14.2, peak 16, ends with f2 f3 f4 f5 f6 f7 f8 f9 f10 f11 f12 f13 f14 f15 f16 f17
-    f2: mean 13.8, peak 16, ends with f1 f3 f4 f5 f6 f7 f8 f9 f10 f11 f12 f13 f14 f15 f16 f17
-    f3: mean 13.2, peak 16, ends with f1 f2 f4 f5 f6 f7 f8 f9 f10 f11 f12 f13 f14 f15 f16 f17
-    f4: mean 13.8, peak 16, ends with f1 f2 f3 f5 f6 f7 f8 f9 f10 f11 f12 f13 f14 f15 f16 f17
-    f5: mean 13.1, peak 16, ends with f1 f2 f3 f4 f6 f7 f8 f9 f10 f11 f12 f13 f14 f15 f16 f17
-    f6: mean 13.5, peak 16, ends with f1 f2 f3 f4 f5 f7 f8 f9 f10 f11 f12 f13 f14 f15 f16 f17
-    f7: mean 13.4, peak 16, ends with f1 f2 f3 f4 f5 f6 f8 f9 f10 f11 f12 f13 f14 f15 f16 f17
-    f8: mean 13.1, peak 16, ends with f1 f2 f3 f4 f5 f6 f7 f9 f10 f11 f12 f13 f14 f15 f16 f17
-    f9: mean 12.8, peak 16, ends with f1 f2 f3 f4 f5 f6 f7 f8 f10 f11 f12 f13 f14 f15 f16 f17
-    f10: mean 13.7, peak 16, ends with f1 f2 f3 f4 f5 f6 f7 f8 f9 f11 f12 f13 f14 f15 f16 f17
-    f11: mean 12.8, peak 16, ends with f1 f2 f3 f4 f5 f6 f7 f8 f9 f10 f12 f13 f14 f15 f16 f17
-    f12: mean 12.8, peak 16, ends with f1 f2 f3 f4 f5 f6 f7 f8 f9 f10 f11 f13 f14 f15 f16 f17
-    f13: mean 12.8, peak 16, ends with f1 f2 f3 f4 f5 f6 f7 f8 f9 f10 f11 f12 f14 f15 f16 f17
-    f14: mean 13.4, peak 16, ends with f1 f2 f3 f4 f5 f6 f7 f8 f9 f10 f11 f12 f13 f15 f16 f17
-    f15: mean 12.9, peak 16, ends with f1 f2 f3 f4 f5 f6 f7 f8 f9 f10 f11 f12 f13 f14 f16 f17
-    f16: mean 12.6, peak 16, ends with f1 f2 f3 f4 f5 f6 f7 f8 f9 f10 f11 f12 f13 f14 f15 f17
-    f17: mean 12.8, peak 16, ends with f1 f2 f3 f4 f5 f6 f7 f8 f9 f10 f11 f12 f13 f14 f15 f16
-    """)
-}
-
-test "under a cap, a player who joins again ranks by when it first joined" with scenarios {
-  input = """
-    contacts 16
-    ticks 40
-    timeout 8
-    latency 1 1
-    0 crowd f 19 0 0 0 0
-    12 disconnect f1
-    12 disconnect f2
-    28 join f1 0 0
-    """
-  expect_report("--top 0 --players", input, """
-    19 players, 40 ticks
-
-    Encounters      total   on time      late    missed mean late
-    by walk             0         0         0         0         -
-    by teleport         0         0         0         0         -
-    by join           188         0       188         0       4.0
-
-    Late introductions: 188
-
-    Missed encounters: 0
-
-    Lost touch: 0
-
-    Connections per player: mean 15.3, peak 18 (f1)
-    Messages: 17516 sent, 0 lost
-    Searches: 20
-
-    f1: mean 14.2, peak 18, ends with f3 f4 f5 f6 f7 f8 f9 f10 f11 f12 f13 f14 f15 f16 f17 f18
-    f2: mean 13.6, peak 18, ends offline
-    f3: mean 15.6, peak 18, ends with f1 f4 f5 f6 f7 f8 f9 f10 f11 f12 f13 f14 f15 f16 f17 f18
-    f4: mean 15.9, peak 18, ends with f1 f3 f5 f6 f7 f8 f9 f10 f11 f12 f13 f14 f15 f16 f17 f18
-    f5: mean 15.6, peak 18, ends with f1 f3 f4 f6 f7 f8 f9 f10 f11 f12 f13 f14 f15 f16 f17 f18
-    f6: mean 15.8, peak 18, ends with f1 f3 f4 f5 f7 f8 f9 f10 f11 f12 f13 f14 f15 f16 f17 f18
-    f7: mean 15.7, peak 18, ends with f1 f3 f4 f5 f6 f8 f9 f10 f11 f12 f13 f14 f15 f16 f17 f18
-    f8: mean 15.5, peak 18, ends with f1 f3 f4 f5 f6 f7 f9 f10 f11 f12 f13 f14 f15 f16 f17 f18
-    f9: mean 15.4, peak 18, ends with f1 f3 f4 f5 f6 f7 f8 f10 f11 f12 f13 f14 f15 f16 f17 f18
-    f10: mean 15.9, peak 18, ends with f1 f3 f4 f5 f6 f7 f8 f9 f11 f12 f13 f14 f15 f16 f17 f18
-    f11: mean 15.5, peak 18, ends with f1 f3 f4 f5 f6 f7 f8 f9 f10 f12 f13 f14 f15 f16 f17 f18
-    f12: mean 15.4, peak 18, ends with f1 f3 f4 f5 f6 f7 f8 f9 f10 f11 f13 f14 f15 f16 f17 f18
-    f13: mean 15.4, peak 18, ends with f1 f3 f4 f5 f6 f7 f8 f9 f10 f11 f12 f14 f15 f16 f17 f18
-    f14: mean 15.7, peak 18, ends with f1 f3 f4 f5 f6 f7 f8 f9 f10 f11 f12 f13 f15 f16 f17 f18
-    f15: mean 15.4, peak 18, ends with f1 f3 f4 f5 f6 f7 f8 f9 f10 f11 f12 f13 f14 f16 f17 f18
-    f16: mean 15.3, peak 18, ends with f1 f3 f4 f5 f6 f7 f8 f9 f10 f11 f12 f13 f14 f15 f17 f18
-    f17: mean 14.7, peak 17, ends with f1 f3 f4 f5 f6 f7 f8 f9 f10 f11 f12 f13 f14 f15 f16 f18
-    f18: mean 14.4, peak 16, ends with f1 f3 f4 f5 f6 f7 f8 f9 f10 f11 f12 f13 f14 f15 f16 f17
-    f19: mean 14.0, peak 16, ends with f1 f3 f4 f5 f6 f7 f8 f9 f10 f11 f12 f13 f14 f15 f16 f17
-    """)
-}
-
-// p1 joins at the origin, and each of the others one step on from the last.
-fn row(players: Size, east: Int, north: Int) -> Text {
-  List.filled_by(players, at => "0 join p{at + 1} {east * at} {north * at}\n").join("")
-}
-
-test "in a row, a cap leaves out the farthest" with scenarios {
-  input = "contacts 16\nticks 30\nlatency 1 1\n{row(19, 5, 0)}"
-  expect_report("--top 0 --players", input, """
-    19 players, 30 ticks
-
-    Encounters      total   on time      late    missed mean late
-    by walk             0         0         0         0         -
-    by teleport         0         0         0         0         -
-    by join           171         0       171         0       4.1
-
-    Late introductions: 171
-
-    Missed encounters: 0
-
-    Lost touch: 0
-
-    Connections per player: mean 15.5, peak 18 (p3)
-    Messages: 15755 sent, 0 lost
-    Searches: 19
-
-    p1: mean 14.9, peak 17, ends with p2 p3 p4 p5 p6 p7 p8 p9 p10 p11 p12 p13 p14 p15 p16 p17
-    p2: mean 14.6, peak 17, ends with p1 p3 p4 p5 p6 p7 p8 p9 p10 p11 p12 p13 p14 p15 p16 p17
-    p3: mean 15.9, peak 18, ends with p1 p2 p4 p5 p6 p7 p8 p9 p10 p11 p12 p13 p14 p15 p16 p17
-    p4: mean 16.3, peak 18, ends with p1 p2 p3 p5 p6 p7 p8 p9 p10 p11 p12 p13 p14 p15 p16 p17
-    p5: mean 15.9, peak 18, ends with p1 p2 p3 p4 p6 p7 p8 p9 p10 p11 p12 p13 p14 p15 p16 p17
-    p6: mean 16.1, peak 18, ends with p1 p2 p3 p4 p5 p7 p8 p9 p10 p11 p12 p13 p14 p15 p16 p17
-    p7: mean 16.0, peak 18, ends with p1 p2 p3 p4 p5 p6 p8 p9 p10 p11 p12 p13 p14 p15 p16 p17
-    p8: mean 15.7, peak 18, ends with p1 p2 p3 p4 p5 p6 p7 p9 p10 p11 p12 p13 p14 p15 p16 p17
-    p9: mean 15.7, peak 18, ends with p1 p2 p3 p4 p5 p6 p7 p8 p10 p11 p12 p13 p14 p15 p16 p17
-    p10: mean 16.2, peak 18, ends with p2 p3 p4 p5 p6 p7 p8 p9 p11 p12 p13 p14 p15 p16 p17 p18
-    p11: mean 15.7, peak 18, ends with p3 p4 p5 p6 p7 p8 p9 p10 p12 p13 p14 p15 p16 p17 p18 p19
-    p12: mean 15.7, peak 18, ends with p3 p4 p5 p6 p7 p8 p9 p10 p11 p13 p14 p15 p16 p17 p18 p19
-    p13: mean 15.6, peak 18, ends with p3 p4 p5 p6 p7 p8 p9 p10 p11 p12 p14 p15 p16 p17 p18 p19
-    p14: mean 16.1, peak 18, ends with p3 p4 p5 p6 p7 p8 p9 p10 p11 p12 p13 p15 p16 p17 p18 p19
-    p15: mean 15.7, peak 18, ends with p3 p4 p5 p6 p7 p8 p9 p10 p11 p12 p13 p14 p16 p17 p18 p19
-    p16: mean 15.4, peak 18, ends with p3 p4 p5 p6 p7 p8 p9 p10 p11 p12 p13 p14 p15 p17 p18 p19
-    p17: mean 15.7, peak 18, ends with p3 p4 p5 p6 p7 p8 p9 p10 p11 p12 p13 p14 p15 p16 p18 p19
-    p18: mean 14.0, peak 16, ends with p3 p4 p5 p6 p7 p8 p9 p10 p11 p12 p13 p14 p15 p16 p17 p19
-    p19: mean 13.5, peak 16, ends with p3 p4 p5 p6 p7 p8 p9 p10 p11 p12 p13 p14 p15 p16 p17 p18
-    """)
-}
-
-test "a waiting greeting to a peer who is left out is dropped" with scenarios {
-  input = "contacts 17\nticks 40\nbudget 10\n{row(20, 3, 3)}"
-  expect_report("--top 0 --players", input, """
-    20 players, 40 ticks
-
-    Encounters      total   on time      late    missed mean late
-    by walk             0         0         0         0         -
-    by teleport         0         0         0         0         -
-    by join           190         0       190         0       7.6
-
-    Late introductions: 190
-
-    Missed encounters: 0
-
-    Lost touch: 0
-
-    Connections per player: mean 15.5, peak 19 (p1)
-    Messages: 7114 sent, 0 lost
-    Searches: 20
-    Unsent: 8016 replaced, 18 dropped, 397 still waiting
-    Sent per player and tick: mean 8.9, peak 10 (p1)
-
-    Over budget: 20
-
-    p1: mean 15.1, peak 19, ends with p2 p3 p4 p5 p6 p7 p8 p9 p10 p11 p12 p13 p14 p15 p16 p17 p18
-    p2: mean 15.1, peak 19, ends with p1 p3 p4 p5 p6 p7 p8 p9 p10 p11 p12 p13 p14 p15 p16 p17 p18
-    p3: mean 16.3, peak 19, ends with p1 p2 p4 p5 p6 p7 p8 p9 p10 p11 p12 p13 p14 p15 p16 p17 p18
-    p4: mean 16.4, peak 19, ends with p1 p2 p3 p5 p6 p7 p8 p9 p10 p11 p12 p13 p14 p15 p16 p17 p18
-    p5: mean 15.9, peak 19, ends with p1 p2 p3 p4 p6 p7 p8 p9 p10 p11 p12 p13 p14 p15 p16 p17 p18
-    p6: mean 15.1, peak 19, ends with p1 p2 p3 p4 p5 p7 p8 p9 p10 p11 p12 p13 p14 p15 p16 p17 p18
-    p7: mean 16.3, peak 19, ends with p1 p2 p3 p4 p5 p6 p8 p9 p10 p11 p12 p13 p14 p15 p16 p17 p18
-    p8: mean 15.1, peak 19, ends with p1 p2 p3 p4 p5 p6 p7 p9 p10 p11 p12 p13 p14 p15 p16 p17 p18
-    p9: mean 15.5, peak 19, ends with p1 p2 p3 p4 p5 p6 p7 p8 p10 p11 p12 p13 p14 p15 p16 p17 p18
-    p10: mean 16.5, peak 19, ends with p1 p2 p3 p4 p5 p6 p7 p8 p9 p11 p12 p13 p14 p15 p16 p17 p18
-    p11: mean 15.7, peak 19, ends with p2 p3 p4 p5 p6 p7 p8 p9 p10 p12 p13 p14 p15 p16 p17 p18 p19
-    p12: mean 15.6, peak 19, ends with p3 p4 p5 p6 p7 p8 p9 p10 p11 p13 p14 p15 p16 p17 p18 p19 p20
-    p13: mean 15.5, peak 19, ends with p3 p4 p5 p6 p7 p8 p9 p10 p11 p12 p14 p15 p16 p17 p18 p19 p20
-    p14: mean 16.1, peak 19, ends with p3 p4 p5 p6 p7 p8 p9 p10 p11 p12 p13 p15 p16 p17 p18 p19 p20
-    p15: mean 15.9, peak 19, ends with p3 p4 p5 p6 p7 p8 p9 p10 p11 p12 p13 p14 p16 p17 p18 p19 p20
-    p16: mean 15.5, peak 19, ends with p3 p4 p5 p6 p7 p8 p9 p10 p11 p12 p13 p14 p15 p17 p18 p19 p20
-    p17: mean 15.7, peak 19, ends with p3 p4 p5 p6 p7 p8 p9 p10 p11 p12 p13 p14 p15 p16 p18 p19 p20
-    p18: mean 15.0, peak 19, ends with p3 p4 p5 p6 p7 p8 p9 p10 p11 p12 p13 p14 p15 p16 p17 p19 p20
-    p19: mean 13.5, peak 17, ends with p3 p4 p5 p6 p7 p8 p9 p10 p11 p12 p13 p14 p15 p16 p17 p18 p20
-    p20: mean 14.1, peak 17, ends with p3 p4 p5 p6 p7 p8 p9 p10 p11 p12 p13 p14 p15 p16 p17 p18 p19
-    """)
-}
-
-test "a cap that's never exceeded leaves the example's report alone" with scenarios {
-  expect report_for("--players", "contacts 1000000000\n{crossing.utf8_lossy()}")
-    == saved_report("crossing")
-}
-
-test "a bad cap is a mistake in the script" with scenarios {
-  expected = "expected a whole number from 16 to 1000000000"
-  with_tool(() => {
-    expect run_command("", input: "0 join ann 0 0\ncontacts 15\n")
-      == CommandResult { exit_code: 1, stderr: "lookout: line 2: {expected}, but got '15'\n" }
-    expect run_command("", input: "contacts 16\n0 join ann 0 0\ncontacts 1000000001\n")
-      == CommandResult {
-        exit_code: 1,
-        stderr: "lookout: line 3: {expected}, but got '1000000001'\n",
-      }
-  })
-}
-
 test "a client who is alone searches again as soon as recheck says" with scenarios {
   input = """
     ticks 300

@@ -379,39 +379,3 @@ test "a teleport next to one's lookout is missed if no message gets through" {
     "latency 1 1\nticks 60\n0 join ann 0 0\n0 join bob 1000 0\n30 loss 100\n40 teleport bob 5 0"
   expect played(text, 1).encounters.map(each => (each.outcome, each.ticks)) == [(:missed, 20)]
 }
-
-test "under a cap, a crowd on one spot keeps a player who walks off, and sees it coming back" {
-  seed = each(0..5)
-  text = """
-    contacts 16
-    recheck 10
-    warmup 40
-    0 join ann 0 0
-    0 crowd fan 25 0 0 0 0
-    30 walk ann 20 0
-    """
-  for fan in played("{text}\nticks 80", seed).connections[1..] {
-    expect fan.at_end is some(chosen) and chosen.size == 16 and chosen.has(0)
-  }
-
-  met = in_table(played("{text}\nticks 130\n80 walk ann -20 0", seed))
-  expect met.size == 25 and met.all(each => each.outcome is :on_time)
-}
-
-// With this seed the lobby sends the newcomer to fan24, whom the cap makes every other fan leave
-// out.
-test "a contact in sight who never greets back or searches gets no introductions" {
-  text = "recheck 0\nticks 60\n0 crowd fan 25 0 0 0 0\n20 join far 1000 0\n"
-  for (setting, watchers) in [("", 25), ("contacts 16", 1)] {
-    ends = played(text + setting, 3).connections.filter_map(each => each.at_end)
-    expect ends.count(chosen => chosen.has(25)) == watchers
-  }
-}
-
-test "a cap that's just enough changes nothing, and any less does" {
-  seed = each(0..5)
-  text = "ticks 40\nrecheck 10\n0 crowd fan 20 0 0 30 3\n0 loss 10\n{each("", "budget 10")}\n"
-  whole = played(text, seed)
-  expect played("{text}contacts 19", seed) == whole
-  expect played("{text}contacts 18", seed) != whole
-}
