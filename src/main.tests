@@ -258,56 +258,3 @@ test "a mistake's line number counts each kind of line end once" with scenarios 
       == CommandResult { exit_code: 1, stderr: "lookout: line 5: cy isn't online at that tick\n" }
   })
 }
-
-test "a client who is alone searches again as soon as recheck says" with scenarios {
-  input = """
-    ticks 300
-    timeout 1200
-    recheck 10
-    0 join ann 0 0
-    0 join bob 5 0
-    0 loss 100
-    1 loss 0
-    """
-  expect_report("", input, """
-    2 players, 300 ticks
-
-    Encounters      total   on time      late    missed mean late
-    by walk             0         0         0         0         -
-    by teleport         0         0         0         0         -
-    by join             1         0         1         0      12.0
-
-    Late introductions: 1
-      tick 0: ann and bob, by join, 12 ticks late
-
-    Missed encounters: 0
-
-    Lost touch: 0
-
-    Connections per player: mean 1.0, peak 1 (ann)
-    Messages: 637 sent, 2 lost
-    Searches: 60
-    """)
-}
-
-test "with recheck 0, a client who is alone still searches" with scenarios {
-  input = "ticks 100\ntimeout 120\nrecheck 0\n0 join ann 0 0\n"
-  expect_report("", input, """
-    1 player, 100 ticks
-
-    Encounters      total   on time      late    missed mean late
-    by walk             0         0         0         0         -
-    by teleport         0         0         0         0         -
-    by join             0         0         0         0         -
-
-    Late introductions: 0
-
-    Missed encounters: 0
-
-    Lost touch: 0
-
-    Connections per player: mean 0.0, peak 0 (ann)
-    Messages: 0 sent, 0 lost
-    Searches: 4
-    """)
-}

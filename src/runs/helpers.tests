@@ -53,3 +53,10 @@ pub const head_on = """
   40 walk ann 10 0
   40 walk bob -10 0
   """
+
+// Players 0 to 19 stand in a row, 300 apart, so that each is the only link between its neighbors.
+pub fn far_apart() -> Text {
+  List.filled_by(20, at => "0 join p{at} {300 * at} 0\n").join("")
+}
+
+pub const settled_crowd = "ticks 200\nwarmup 50\n0 crowd fan 50 0 0 300 4\n"

@@ -1,0 +1,16 @@
+1 player, 100 ticks
+
+Encounters      total   on time      late    missed mean late
+by walk             0         0         0         0         -
+by teleport         0         0         0         0         -
+by join             0         0         0         0         -
+
+Late introductions: 0
+
+Missed encounters: 0
+
+Lost touch: 0
+
+Connections per player: mean 0.0, peak 0 (ann)
+Messages: 0 sent, 0 lost
+Searches: 4
