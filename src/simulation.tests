@@ -1,42 +1,11 @@
-import ./runs/helpers { head_on, in_table, loads_of, outcomes, played, settled_crowd }
+// A model of a whole run's results. It moves the players itself, and only asks the simulator for
+// each client's contacts and the reports that it holds, by playing the script up to each tick.
+// Tests of each rule, in whole runs, are in runs/.
+import ./runs/helpers { played }
 
 pub type Spot = Int where -4 <= it <= 4
 pub type Who = Int where 0 <= it <= 7
 
-test "losses don't change where a crowd walks" {
-  clear = played(settled_crowd, 1).encounters
-  lossy = played("{settled_crowd}0 loss 60", 1).encounters
-  expect clear.map(each => (each.pair, each.start, each.ticks))
-    == lossy.map(each => (each.pair, each.start, each.ticks))
-}
-
-test "a player who joins again keeps its link's loss, and remembers nobody" (seed: Int) {
-  text = "0 join ann 0 0\n0 join bob 9 0\n20 loss bob 100\n25 disconnect bob\n26 join bob 9 0\n"
-  expect outcomes(played(text, seed), 0, 1) is [:late(_), :missed]
-  expect played("{text}ticks 27", seed).connections.map(each => each.at_end) == [[1], []]
-}
-
-test "a player who drops and is back at the same tick has to be found again" (seed: Int) {
-  text = "0 join ann 0 0\n0 join bob 5 0\n30 loss 100\n40 disconnect bob\n40 join bob 5 0"
-  expect outcomes(played(text, seed), 0, 1) is [:late(_), :missed]
-}
-
-test "a message for a player who has left isn't counted as lost" (seed: Int) {
-  expect played("0 join ann 0 0\n0 join bob 9 0\n20 disconnect bob", seed).messages_lost == 0
-}
-
-test "a crowd's member who is told to walk stops wandering" (seed: Int) {
-  text = "0 crowd fan 1 0 0 0 9\n0 walk fan1 10 0\n0 join ann 600 0"
-  expect played(text, seed).encounters.map(each => (each.start, each.ticks)) == [(50, 21)]
-}
-
-test "a crowd's member who teleports heads back toward its square" {
-  text = "ticks 400\n0 crowd fan 1 0 0 10 20\n0 teleport fan1 300 300\n0 join ann 0 0"
-  expect played(text, each(0..10)).encounters.map(each => each.cause) == [:walk]
-}
-
-// A model of a whole run's results. It moves the players itself, and only asks the simulator for
-// each client's contacts and the reports that it holds, by playing the script up to each tick.
 pub type Act =
   | place(Who, Spot, Spot)
   | steer(Who, Spot, Spot)
@@ -202,20 +171,4 @@ test "a run's connection counts and encounters agree with a model" (acts: Acts, 
   }
 
   expect results.encounters.sorted_by(each => each.pair) == expected
-}
-
-test "a mutual contact counts once, over the ticks for which the player was online" {
-  // Ann's search reaches Bob at tick 1, and his reaches her. She last hears of him from tick 9, and
-  // so forgets him at tick 15. He is back at tick 18, and she hears of it at tick 19.
-  text = "latency 1 1\ntimeout 5\nticks 20\n0 join ann 0 0\n0 join bob 9 0\n10 disconnect bob\n18 join bob 0 9"
-  expect played(text, 1).connections == [
-    Connections { ticks: 20, total: 15, peak: 1, at_end: [1] },
-    Connections { ticks: 12, total: 10, peak: 1, at_end: [0] },
-  ]
-}
-
-test "a teleport next to one's lookout is missed if no message gets through" {
-  text =
-    "latency 1 1\nticks 60\n0 join ann 0 0\n0 join bob 1000 0\n30 loss 100\n40 teleport bob 5 0"
-  expect played(text, 1).encounters.map(each => (each.outcome, each.ticks)) == [(:missed, 20)]
 }
