@@ -35,9 +35,9 @@ test "--top lists the worst first" with scenarios {
 // Reading a script
 
 test "an empty script has no connections to count" with scenarios {
-  with_tool(() => {
-    expect run_command("", input: "").stdout.contains("Connections per player: mean -\n")
-  })
+  report = report_for("", "")
+  expect report.contains("Connections per player: mean -\n")
+  expect report == saved_report("empty")
 }
 
 test "a script whose lines end in bare carriage returns is played in full" with scenarios {
@@ -47,14 +47,34 @@ test "a script whose lines end in bare carriage returns is played in full" with 
   expect report == saved_report("carriage_returns")
 }
 
+test "a file may begin with a byte order mark, and have its lines in any order" with scenarios {
+  text = """
+    \u{feff}40 walk ann 1000 10
+    40 walk bob 0 -10
+    0 join ann 1000000000 -500
+    0 join bob 1000000000 500
+    0 join cy 1000000000 0
+    sight 60
+    lookahead 8
+    recheck 0
+    """
+  with_tool(() => {
+    scenarios.write_file("edge.txt", text)
+    expect run_command("edge.txt --players") == CommandResult { stdout: saved_report("edge") }
+  })
+}
+
 // Mistakes
 
 test "mistakes have their exit codes" with scenarios {
   with_tool(() => {
     expect run_command("", input: "\n3 walk ann 1 1")
       == CommandResult { exit_code: 1, stderr: "lookout: line 2: ann isn't online at that tick\n" }
-    expect run_command("x")
-      == CommandResult { exit_code: 2, stderr: "lookout: \"x\": no such file or folder\n" }
+    expect run_command("missing.txt") == CommandResult {
+      exit_code: 2,
+      stderr: "lookout: \"missing.txt\": no such file or folder\n",
+    }
+
     expect run_command("in --top=-1").exit_code == 2
   })
 }

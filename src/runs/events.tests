@@ -1,5 +1,6 @@
 // What a script's events do to players who leave, join again or wander.
-import ./helpers { outcomes, played, settled_crowd }
+import server/scenarios
+import ./helpers { outcomes, played, report_for, saved_report, settled_crowd }
 
 // Leaving, and joining again
 
@@ -16,6 +17,22 @@ test "a player who joins again keeps its link's loss, and remembers nobody" (see
 test "a player who drops and is back at the same tick has to be found again" (seed: Int) {
   text = "0 join ann 0 0\n0 join bob 5 0\n30 loss 100\n40 disconnect bob\n40 join bob 5 0"
   expect outcomes(played(text, seed), 0, 1) is [:late(_), :missed]
+}
+
+// Bob sends nothing on his second visit, but Ann still places him where his first one ended.
+test "a player who joins again may be in touch by a position from its last visit" with scenarios {
+  input = """
+    latency 1 1
+    0 join ann 0 0
+    0 join bob 5 0
+    50 disconnect bob
+    60 join bob 90 0
+    60 budget bob 0
+    69 disconnect bob
+    """
+  report = report_for("", input)
+  expect report.contains("by join             2         1         1         0")
+  expect report == saved_report("in_touch_by_last_visit")
 }
 
 // Crowds

@@ -1,8 +1,9 @@
 // Lookouts hold a crowd together, and it mends itself after losses and disconnects.
+import server/scenarios
 import ../network
 import ../script
 import ../simulation { Spot, Who }
-import ./helpers { far_apart, played }
+import ./helpers { far_apart, played, report_for, saved_report }
 
 test "players out of each other's sight keep just their lookouts" {
   results = played("{far_apart()}ticks 140", each(0..10))
@@ -66,4 +67,20 @@ test "once things calm down, everyone in sight is connected, and nobody who has 
       }
     }
   }
+}
+
+test "a bystander is the lookout of a whole road, and answers all of it" with scenarios {
+  road = List.filled_by(80, at => "0 join p{at + 1} {90 * (at + 1)} 0\n").join("")
+  input = """
+    ticks 50
+    recheck 5
+    0 join hub 0 -500
+    {road}
+    30 walk p10 30 1
+    35 teleport p70 1000 20
+    40 disconnect p4*
+    """
+  report = report_for("--top 3", input)
+  expect report.contains("peak 80 (hub)")
+  expect report == saved_report("busy_bystander")
 }

@@ -74,6 +74,27 @@ test "a warmup at the last tick counts that one tick" with scenarios {
   expect report == saved_report("warmup_at_last_tick")
 }
 
+test "lost touch from before the warmup is listed under a cap and budgets too" with scenarios {
+  input = """
+    ticks 90
+    warmup 30
+    contacts 16
+    timeout 10
+    0 crowd fan 22 0 0 40 3
+    0 join far 3000 100
+    0 loss 10
+    25 budget fan1* 1
+    45 teleport far 20 20
+    60 disconnect fan2*
+    70 join fan2 0 0
+    """
+  report = report_for("--top 3 --budget 12", input)
+  expect report.contains(
+    "Lost touch: 198\n  tick 0: fan12 and fan15, by join, out of touch for 53 ticks"
+  )
+  expect report == saved_report("warmup_cap_and_budgets")
+}
+
 type Warmup = Int where 0 <= it < 20
 
 test "a report's figures add up to each pair's ticks out of touch, from the warmup on" (
@@ -138,6 +159,21 @@ test "under a budget, the warmup changes only the figures" (acts: Acts, budget: 
   }
 }
 
+test "if nothing is sent from the warmup on, the peak names the first to join" with scenarios {
+  input = """
+    ticks 12
+    warmup 8
+    budget 5
+    latency 1 1
+    0 join ann 0 0
+    4 disconnect ann
+    6 join bob 0 0
+    """
+  report = report_for("--players", input)
+  expect report.contains("Sent per player and tick: mean 0.0, peak 0 (ann)")
+  expect report == saved_report("nothing_sent")
+}
+
 test "a warmup that covers the whole run is a mistake" with scenarios {
   advice = "so set 'ticks' higher"
   with_tool(() => {
@@ -145,5 +181,12 @@ test "a warmup that covers the whole run is a mistake" with scenarios {
       == CommandResult { exit_code: 1, stderr: "lookout: line 1: the last tick is 99, {advice}\n" }
     expect run_command("", input: "warmup 5\n0 join ann 0 0\nwarmup 40\nticks 40\n")
       == CommandResult { exit_code: 1, stderr: "lookout: line 3: the last tick is 39, {advice}\n" }
+  })
+}
+
+test "any other mistake is reported before a warmup that's too long" with scenarios {
+  with_tool(() => {
+    expect run_command("", input: "warmup 500\n0 join ann 0 0\n3 walk bob 1 1\n")
+      == CommandResult { exit_code: 1, stderr: "lookout: line 3: bob isn't online at that tick\n" }
   })
 }
