@@ -49,7 +49,7 @@ With no file, the script is read from standard input. The same script and seed g
 - It greets each contact at every tick. The contact introduces anyone whose path is converging with the client's, and anyone who would be a nearer lookout. A contact who is out of sight may never greet back, so the greeting to it names anyone whose path is converging with its own.
 - It searches when it joins or teleports, when it's alone, and now and then besides. A search starts at the nearest known peer and at a player named by a lobby, which knows only who is online. It's passed from peer to peer toward the client's position, and each of them makes introductions.
 
-These rules are in src/client.stet, and src/simulation.stet runs them.
+These rules are in src/client.stet and src/client/, and src/simulation.stet runs them.
 
 ## Scripts
 Each line is a setting or an event, and `#` starts a comment. A line ends with a carriage return, a line feed, or the two in that order. Numbers are whole, and all but the seed are at most a billion. x grows to the east, and y to the north.

@@ -1,8 +1,12 @@
 // The rules that each client follows. All that it knows of other players comes from its inbox.
+// This file has its state, and how that moves on at each tick. The parts have what it sends.
+part client/answering, client/greeting, client/searching
+
 import ./atlas { Atlas, Query }
 import ./contacts { Cap, Sighting, has_all_in_sight, is_wanted, keeps_watch }
 import ./geometry { Distance, Motion, Point, Sector, Tick, squared_gap }
 import ./introductions { Asker }
+import ./learning { carries, is_word_from, learn_from }
 import ./messages { Envelope, Greeting, Message }
 import ./roster { Peer, PlayerId, Report, Roster, never_goes_back }
 
@@ -59,63 +63,6 @@ spec fn shows(seen: Sighting, peer: Peer, known: Roster, here: Point) -> Bool {
 spec fn shows_everyone(view: [Sighting], known: Roster, here: Point) -> Bool {
   view.size == known.peers.size
     and every at, seen in view { shows(seen, known.peers.value_at(at), known, here) }
-}
-
-// The sender's own report. A search has none, since anyone may have passed it on.
-spec fn own_word(message: Message) -> Report? {
-  match message {
-    :greeting(greeting, _) => greeting.report
-    :reply(from, _) => from
-    :search(_, _) => none
-  }
-}
-
-spec fn is_word_from(message: Message, player: PlayerId, since: Int, known: Roster) -> Bool {
-  own_word(message) is some(word)
-    and known.accepts(word)
-    and word.player == player
-    and word.tick >= since
-}
-
-spec fn carries(message: Message, report: Report) -> Bool {
-  match message {
-    :greeting(greeting, introduced) => report == greeting.report or introduced.has(report)
-    :search(greeting, _) => report == greeting.report
-    :reply(from, introduced) => report == from or introduced.has(report)
-  }
-}
-
-fn learn_from(edit known: Roster, message: Message) {
-  claim every report: Report {
-    if (old known).is_as_new_as(report) or (carries(message, report) and known.accepts(report)) {
-      known.is_as_new_as(report)
-    }
-  }
-
-  claim every report: Report {
-    if known.holds(report) { (old known).holds(report) or carries(message, report) }
-  }
-
-  claim never_goes_back(old known, known)
-  claim every player, _ in old known.peers { known.peers.has(player) }
-  claim every player: PlayerId {
-    every since: Int {
-      known.has_heard(player, since)
-        == ((old known).has_heard(player, since) or is_word_from(message, player, since, known))
-    }
-  }
-
-  match message {
-    :greeting(greeting, introduced) => {
-      known.learn(greeting.report, :firsthand)
-      for report in introduced { known.learn(report, :secondhand) }
-    }
-    :search(greeting, _) => known.learn(greeting.report, :secondhand)
-    :reply(from, introduced) => {
-      known.learn(from, :firsthand)
-      for report in introduced { known.learn(report, :secondhand) }
-    }
-  }
 }
 
 // Moves on to a new tick, reads what has arrived, and chooses contacts again.
@@ -193,101 +140,14 @@ spec fn Client.is_own(self, report: Report) -> Bool {
   report.player == @known.owner and report.tick == @known.now and report.motion == @motion
 }
 
-// A neighbor goes by this to tell who is converging with the client, and whom it has already.
-spec fn Client.is_told_by(self, greeting: Greeting) -> Bool {
-  @is_own(greeting.report) and greeting.contacts == @contacts
-}
-
 fn Client.report(self) -> Report {
   Report { player: @known.owner, tick: @known.now, motion: @motion }
-}
-
-fn Client.greeting(self) -> Frozen<Greeting> {
-  var reach: [Int?; geometry.sector_count] = [none; geometry.sector_count]
-  for index, sector in Sector.all {
-    reach[index] = contacts.find_nearest(@view, sector).map(at => @view[at].squared_distance)
-  }
-
-  Frozen.of(Greeting { report: @report(), contacts: @contacts, reach })
-}
-
-// A contact in sight greets back, and is told in the reply. One that's watched from afar may never
-// do that, so it's told unasked of everyone known here who will meet it.
-spec fn Client.is_news_for(self, contact: PlayerId, told: [Report]) -> Bool {
-  (every report in told { @known.holds(report) }) and every watched in @view {
-    every other in @view {
-      if watched.report.player == contact
-          and watched.squared_distance > @rules.sight * @rules.sight
-          and other.report.player != contact
-          and @will_meet(watched.report, other.report) {
-        told.has(other.report)
-      }
-    }
-  }
-}
-
-pub fn Client.greet(self) -> List<Envelope> {
-  claim never panics
-  claim result.map(envelope => envelope.to) == @contacts.keys()
-  claim every sent in result {
-    sent.message is :greeting(its, told) and @is_told_by(its) and @is_news_for(sent.to, told)
-  }
-
-  greeting = @greeting()
-  @contacts.keys().map(to => Envelope { to, message: :greeting(greeting, @news_for(to)) })
-}
-
-fn Client.news_for(self, contact: PlayerId) -> List<Report> {
-  proved require @contacts.has(contact)
-  claim never panics
-  claim @is_news_for(contact, result)
-
-  at = @known.peers.position(contact) else panic("every contact is a known peer")
-  seen = @view[at]
-  introduced = introductions.unasked(@view, seen, @rules.sight, @rules.lookahead)
-  prove every other in @view {
-    if @will_meet(seen.report, other.report) {
-      seen.motion.converges(other.motion, @rules.sight, @rules.lookahead)
-    }
-  } by {
-    meeting_is_seen(self, seen.report, other.report, seen.motion, other.motion)
-  }
-
-  introduced
-}
-
-fn Client.asker(self, greeting: Greeting) -> Asker {
-  Asker { greeting, motion: greeting.report.motion_at(@known.now) }
 }
 
 // Whether two players who keep their reported courses are in sight now, or within the lookahead.
 spec fn Client.will_meet(self, one: Report, other: Report) -> Bool {
   any tick in @known.now..=@known.now + @rules.lookahead {
     squared_gap(one.position_at(tick), other.position_at(tick)) <= @rules.sight * @rules.sight
-  }
-}
-
-// The greeter is told of everyone known here who will meet it, and who isn't its contact yet.
-spec fn Client.tells_all(self, greeting: Greeting, told: [Report]) -> Bool {
-  every player, peer in @known.peers {
-    if player != greeting.report.player
-        and not greeting.contacts.has(player)
-        and @will_meet(greeting.report, peer.report) {
-      told.has(peer.report)
-    }
-  }
-}
-
-// Whether `sent` will do as the reply to a greeting. Others' reports are passed on just as they
-// are, and only a contact, who is greeted anyway, may go without a reply.
-spec fn Client.is_reply_to(self, greeting: Greeting, sent: Envelope?) -> Bool {
-  match sent {
-    some(Envelope { to, message: :reply(from, told) }) => to == greeting.report.player
-      and @is_own(from)
-      and @tells_all(greeting, told)
-      and every report in told { @known.holds(report) }
-    some(_) => false
-    none => @contacts.has(greeting.report.player) and @tells_all(greeting, [])
   }
 }
 
@@ -310,202 +170,4 @@ proof fn meeting_is_seen(client: Client, one: Report, other: Report, a: Motion, 
     geometry.stages_add_up(one.motion, now - one.tick, tick - now)
     geometry.stages_add_up(other.motion, now - other.tick, tick - now)
   }
-}
-
-fn Client.reply(self, greeting: Greeting) -> Envelope? {
-  proved require greeting.report.tick <= @known.now
-  claim @is_reply_to(greeting, result)
-
-  to = greeting.report.player
-  asker = @asker(greeting)
-  shortlist = @atlas.map(its => {
-    query = Query { from: asker.motion, sight: @rules.sight, reach: greeting.reach }
-    its.shortlist(query, peer => asker.lacks(peer.report))
-  })
-
-  peers = if shortlist is some(few) { few[..] } else { @view[..] }
-  introduced = introductions.choose(peers, asker, @rules.sight, @rules.lookahead)
-  prove every seen in @view {
-    if asker.lacks(seen.report) and @will_meet(greeting.report, seen.report) {
-      introduced.has(seen.report)
-    }
-  } by {
-    meeting_is_seen(self, greeting.report, seen.report, asker.motion, seen.motion)
-  }
-
-  // A contact is greeted anyway, but one who is watching from afar needs a sign of life.
-  if introduced.is_empty() and @contacts.has(to) { return none }
-  Envelope { to, message: :reply(@report(), introduced) }
-}
-
-// The next `update` gives the new position. Old contacts stay, as lookouts and as a way to search.
-pub fn Client.teleport(edit self) {
-  claim @is_fresh() and @knows_same_as(old self)
-
-  @last_search = none
-}
-
-// Whether it has yet to search from where it joined or teleported.
-pub fn Client.is_fresh(self) -> Bool { @last_search is none }
-
-pub spec fn Client.has_searched_at(self, now: Tick) -> Bool { @last_search == now }
-
-// Whether the two differ in nothing but when they last searched.
-pub spec fn Client.knows_same_as(self, other: Client) -> Bool {
-  identical(self, Client { ..other, last_search: @last_search })
-}
-
-pub fn Client.is_search_due(self) -> Bool {
-  claim if @is_fresh() { result }
-
-  // Nothing makes a client wait longer than `recheck`. Being alone only ever hastens a search.
-  claim if @last_search is some(last) {
-    if 0 < @rules.recheck <= @known.now - last {
-      result
-    } else {
-      result == (@contacts.is_empty() and @known.now - last >= @rules.timeout / 4)
-    }
-  }
-
-  waited = @known.now - (@last_search else return true)
-  if @contacts.is_empty() and waited >= @rules.timeout / 4 { return true }
-
-  // Groups that have lost touch have no neighbor in common, so only a search can join them again.
-  @rules.recheck > 0 and waited >= @rules.recheck
-}
-
-// Starts a search at the nearest known peer, and at `entry`, which is any player who is online.
-pub fn Client.search(edit self, entry: PlayerId?) -> List<Envelope> {
-  claim result.is_empty() == (entry is none and @view.is_empty())
-  claim never panics
-  claim @has_searched_at(@known.now) and @knows_same_as(old self)
-  claim if entry is some(player) {
-    any sent in result { sent.to == player }
-  }
-
-  claim every peer in @view {
-    any nearest in @view {
-      nearest.squared_distance <= peer.squared_distance and result[0].to == nearest.report.player
-    }
-  }
-
-  // A new search isn't held back by how near an earlier one came.
-  claim every sent in result {
-    sent.message is :search(greeting, gap) and @is_told_by(greeting) and gap == Int.max_value()
-  }
-
-  @last_search = @known.now
-  var starts = List<PlayerId>()
-  if @view.min_by(peer => peer.squared_distance) is some(nearest) {
-    starts.push(nearest.report.player)
-  }
-
-  if entry is some(player) { starts.push_unique(player) }
-  greeting = @greeting()
-  starts.map(to => Envelope { to, message: :search(greeting, Int.max_value()) })
-}
-
-// A search goes on unchanged to the known peer who is nearest to the seeker. It only stops if
-// nobody is nearer than both this client and `gap`.
-spec fn Client.is_next_hop(self, greeting: Frozen<Greeting>, gap: Int, sent: Envelope?) -> Bool {
-  seeker = greeting.report
-  match sent {
-    some(Envelope { to, message: :search(passed, left) }) => identical(passed, greeting)
-      and to != seeker.player
-      and left < squared_gap(seeker.motion.position, @motion.position)
-      and is_nobody_nearer(@view, seeker, left)
-      and any peer in @view {
-        peer.report.player == to
-          and squared_gap(seeker.motion.position, peer.motion.position) == left
-      }
-    some(_) => false
-    none => is_nobody_nearer(
-      @view,
-      seeker,
-      min(gap, squared_gap(seeker.motion.position, @motion.position)),
-    )
-  }
-}
-
-spec fn is_nobody_nearer(view: [Sighting], seeker: Report, gap: Int) -> Bool {
-  every peer in view {
-    peer.report.player == seeker.player
-      or squared_gap(seeker.motion.position, peer.motion.position) >= gap
-  }
-}
-
-fn Client.forward(self, greeting: Frozen<Greeting>, gap: Int) -> Envelope? {
-  claim if result is some(sent) { sent.message is :search(_, left) and 0 <= left < gap }
-  claim @is_next_hop(greeting, gap, result)
-
-  seeker = greeting.report
-  target = seeker.motion.position
-  var next: PlayerId? = none, least = min(gap, target.squared_distance(@motion.position))
-  shortlist = @atlas.map(its => its.shortlist_near(seeker, least))
-  peers = if shortlist is some(few) { few[..] } else { @view[..] }
-  spec limit = least
-  for at, peer in peers {
-    invariant if next is none { least == limit } else { 0 <= least < limit }
-    invariant is_nobody_nearer(peers[..at], seeker, least)
-    invariant if next is some(to) {
-      to != seeker.player and any held in @view {
-        held.report.player == to and squared_gap(target, held.motion.position) == least
-      }
-    }
-
-    distance = target.squared_distance(peer.motion.position)
-    if peer.report.player != seeker.player and distance < least {
-      next = peer.report.player
-      least = distance
-    }
-  }
-
-  Envelope { to: try next, message: :search(greeting, least) }
-}
-
-// What to send because of a message that the last `update` read.
-pub fn Client.answer(self, message: Message) -> List<Envelope> {
-  claim never panics
-  claim if message is :greeting(greeting, _) | :search(greeting, _)
-      and greeting.report.tick <= @known.now {
-    @is_reply_to(greeting, result.first()) or @is_reply_to(greeting, none)
-  }
-
-  claim if message is :search(greeting, gap) and greeting.report.tick <= @known.now {
-    @is_next_hop(greeting, gap, result.last()) or @is_next_hop(greeting, gap, none)
-  }
-
-  // Nothing else is sent, so no position is made up or changed on its way through this client.
-  claim every sent in result {
-    match message {
-      :greeting(greeting, _) => @is_reply_to(greeting, sent)
-      :search(greeting, gap) => @is_reply_to(greeting, sent) or @is_next_hop(greeting, gap, sent)
-      :reply(_, _) => false
-    }
-  }
-
-  // Answers can't echo back and forth, since none is a greeting and a reply gets no answer.
-  claim every sent in result {
-    sent.message is not :greeting(_, _) and message is not :reply(_, _)
-  }
-
-  // A search never multiplies, and its gap shrinks at each hop, so it ends.
-  claim result.count(sent => sent.message is :search(_, _)) <= 1
-  claim every sent in result {
-    if sent.message is :search(_, next) { message is :search(_, gap) and 0 <= next < gap }
-  }
-
-  greeting = match message {
-    :greeting(its, _) | :search(its, _) => its
-    :reply(_, _) => return []
-  }
-
-  if greeting.report.tick > @known.now { return [] }
-  var sent = List<Envelope>()
-
-  // Each hop of a search replies, so that the seeker can go on from there if the search is lost.
-  if @reply(greeting) is some(reply) { sent.push(reply) }
-  if message is :search(_, gap) and @forward(greeting, gap) is some(onward) { sent.push(onward) }
-
-  sent
 }
