@@ -2,7 +2,7 @@
 // through them all. It only makes a shortlist, and the usual rules then choose from that.
 import ./bounds { Bounds }
 import ./contacts { Sighting }
-import ./geometry { Distance, Motion, Point, Sector, Tick, sector_count, squared_gap }
+import ./geometry { Distance, Motion, Point, Reach, Sector, Tick, sector_count, squared_gap }
 import ./roster { Report }
 
 const smallest_to_halve = 9
@@ -86,41 +86,38 @@ pub fn Atlas.of(take peers: List<Sighting>, lookahead: Tick) -> Atlas? {
   Atlas { peers, lookahead, areas }
 }
 
-// A squared distance for each sector, or none for no limit.
-pub type Reach = [Int?; sector_count]
-
 fn reaches(reach: Reach, sector: Sector, squared_distance: Int) -> Bool {
   squared_distance <= (reach[Int(sector)] else return true)
 }
 
-pub spec fn is_within(reach: Reach, from: Point, there: Point) -> Bool {
+pub spec fn is_in_reach(reach: Reach, from: Point, there: Point) -> Bool {
   sector = from.sector_of(there) else return false
   limit = reach[Int(sector)] else return true
   squared_gap(from, there) <= limit
 }
 
-fn may_be_within(reach: Reach, from: Point, bounds: Bounds) -> Bool {
+fn may_be_in_reach(reach: Reach, from: Point, bounds: Bounds) -> Bool {
   claim every there: Point {
-    if bounds.has(there) and is_within(reach, from, there) { result }
+    if bounds.has(there) and is_in_reach(reach, from, there) { result }
   }
 
   distance = bounds.squared_distance(from)
   Sector.all.any(sector => reaches(reach, sector, distance) and bounds.may_be_in(sector, from))
 }
 
-// A query wants everyone who converges with `from`, and the nearest in each of its sectors, if
+// A query seeks everyone who converges with `from`, and the nearest in each of its sectors, if
 // they're within `reach`.
 pub data Query { from: Motion, sight: Distance, reach: Reach }
 
-spec fn Atlas.is_wanted(self, query: Query, at: Int) -> Bool {
+spec fn Atlas.is_sought(self, query: Query, at: Int) -> Bool {
   opaque
   query.from.converges(@peers[at].motion, query.sight, @lookahead)
-    or is_within(query.reach, query.from.position, @peers[at].motion.position)
+    or is_in_reach(query.reach, query.from.position, @peers[at].motion.position)
 }
 
-fn Atlas.may_want(self, query: Query, area: Area) -> Bool {
+fn Atlas.may_hold_sought(self, query: Query, area: Area) -> Bool {
   proved require area.is_bounded(@peers, @lookahead)
-  claim result or every at in area.members { not @is_wanted(query, at) }
+  claim result or every at in area.members { not @is_sought(query, at) }
 
   Query { from, sight, reach } = query
   path = Bounds.of(from, @lookahead)
@@ -131,7 +128,7 @@ fn Atlas.may_want(self, query: Query, area: Area) -> Bool {
     bounds.no_meeting_is_missed(path, area.bounds, from, @peers[at].motion, sight, @lookahead)
   }
 
-  may_meet or may_be_within(reach, from.position, area.bounds)
+  may_meet or may_be_in_reach(reach, from.position, area.bounds)
 }
 
 spec fn Atlas.is_pending(self, pending: [Size], at: Int) -> Bool {
@@ -145,7 +142,7 @@ fn Atlas.next_area(self, query: Query, edit pending: List<Size>) -> Size? {
   claim every area in pending { area < @areas.size }
   claim if result is some(area) { area < @areas.size } else { pending.is_empty() }
   claim every at in 0..@peers.size {
-    if @is_pending(old pending, at) and @is_wanted(query, at) {
+    if @is_pending(old pending, at) and @is_sought(query, at) {
       @is_pending(pending, at) or (result is some(area) and @areas[area].members.has(at))
     }
   }
@@ -154,10 +151,10 @@ fn Atlas.next_area(self, query: Query, edit pending: List<Size>) -> Size? {
   while pending.pop() is some(next) {
     invariant every area in pending { area < @areas.size }
     invariant every at in 0..@peers.size {
-      if @is_pending(old pending, at) and @is_wanted(query, at) { @is_pending(pending, at) }
+      if @is_pending(old pending, at) and @is_sought(query, at) { @is_pending(pending, at) }
     }
 
-    if not @may_want(query, @areas[next]) { continue }
+    if not @may_hold_sought(query, @areas[next]) { continue }
     (one, other) = @areas[next].halves else return next
 
     // The nearer half goes on top, since what's found there may rule out the farther one.
@@ -185,7 +182,8 @@ pub spec fn hides(other: Sighting, peer: Sighting, from: Point) -> Bool {
     and squared_gap(from, other.motion.position) < squared_gap(from, peer.motion.position)
 }
 
-// Some of the peers, in their order, including all that the query wants of those who are eligible.
+// Some of the peers, in their order, including all that the query seeks among those who are
+// eligible.
 pub fn Atlas.shortlist(self, query: Query, is_eligible: fn(Sighting) -> Bool) -> List<Sighting> {
   claim every peer in result { @peers.has(peer) }
   claim every peer in @peers {
@@ -195,7 +193,7 @@ pub fn Atlas.shortlist(self, query: Query, is_eligible: fn(Sighting) -> Bool) ->
   }
 
   claim every peer in @peers {
-    if is_eligible(peer) and is_within(query.reach, query.from.position, peer.motion.position) {
+    if is_eligible(peer) and is_in_reach(query.reach, query.from.position, peer.motion.position) {
       result.has(peer) or any other in result {
         is_eligible(other) and hides(other, peer, query.from.position)
       }
@@ -210,7 +208,7 @@ pub fn Atlas.shortlist(self, query: Query, is_eligible: fn(Sighting) -> Bool) ->
     invariant every at in found { at < @peers.size and is_eligible(@peers[at]) }
     invariant @explains(found, query, left.reach)
     invariant every at in 0..@peers.size {
-      if is_eligible(@peers[at]) and @is_wanted(left, at) {
+      if is_eligible(@peers[at]) and @is_sought(left, at) {
         found.has(at) or @is_pending(pending, at)
       }
     }
@@ -221,7 +219,7 @@ pub fn Atlas.shortlist(self, query: Query, is_eligible: fn(Sighting) -> Bool) ->
       invariant every at in found { at < @peers.size and is_eligible(@peers[at]) }
       invariant @explains(found, query, left.reach)
       invariant every at in 0..@peers.size {
-        if is_eligible(@peers[at]) and @is_wanted(left, at) {
+        if is_eligible(@peers[at]) and @is_sought(left, at) {
           found.has(at) or @is_pending(pending, at) or members[done..].has(at)
         }
       }
@@ -242,8 +240,8 @@ pub fn Atlas.shortlist(self, query: Query, is_eligible: fn(Sighting) -> Bool) ->
 spec fn Atlas.explains(self, found: [Size], query: Query, reach: Reach) -> Bool {
   here = query.from.position
   every peer in @peers {
-    if is_within(query.reach, here, peer.motion.position)
-        and not is_within(reach, here, peer.motion.position) {
+    if is_in_reach(query.reach, here, peer.motion.position)
+        and not is_in_reach(reach, here, peer.motion.position) {
       any at in found { at < @peers.size and hides(@peers[at], peer, here) }
     }
   }

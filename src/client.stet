@@ -4,7 +4,7 @@ part client/answering, client/greeting, client/searching
 
 import ./atlas { Atlas, Query }
 import ./contacts { Cap, Sighting, has_all_in_sight, is_wanted, keeps_watch }
-import ./geometry { Distance, Motion, Point, Sector, Tick, squared_gap }
+import ./geometry { Distance, Motion, Point, Reach, Sector, Tick, squared_gap }
 import ./introductions { Asker }
 import ./learning { carries, is_word_from, learn_from }
 import ./messages { Envelope, Greeting, Message }

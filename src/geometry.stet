@@ -41,6 +41,9 @@ pub type Sector = nne | ene | ese | sse | ssw | wsw | wnw | nnw
 
 pub const sector_count = Sector.all.size
 
+// How far to look in each sector, as a squared distance, or none for no limit.
+pub type Reach = [Int?; sector_count]
+
 // Whether an offset is on the ray `first` or clockwise from it, and short of the ray `next`.
 spec fn is_between(first: (Int, Int), next: (Int, Int), east: Int, north: Int) -> Bool {
   first.1 * east - first.0 * north >= 0 and next.1 * east - next.0 * north < 0

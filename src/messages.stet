@@ -1,12 +1,12 @@
 // What clients say to each other. Any message may be lost, late or out of order.
-import ./geometry { sector_count }
+import ./geometry { Reach }
 import ./roster { PlayerId, Report }
 
 // All that a neighbor needs in order to tell whom the sender is missing.
 pub data Greeting {
   report: Report,
   contacts: Set<PlayerId>,
-  reach: [Int?; sector_count],  // The squared distance to its lookout in each sector.
+  reach: Reach,  // The squared distance to its lookout in each sector.
 }
 
 pub type Message =

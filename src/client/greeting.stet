@@ -7,7 +7,7 @@ spec fn Client.is_told_by(self, greeting: Greeting) -> Bool {
 }
 
 fn Client.greeting(self) -> Frozen<Greeting> {
-  var reach: [Int?; geometry.sector_count] = [none; geometry.sector_count]
+  var reach: Reach = [none; geometry.sector_count]
   for index, sector in Sector.all {
     reach[index] = contacts.find_nearest(@view, sector).map(at => @view[at].squared_distance)
   }
