@@ -1,5 +1,6 @@
-// A busy client's peers, arranged by where they are, so that it can answer a message without going
-// through them all. It only makes a shortlist, and the usual rules then choose from that.
+// A client's view of its peers. A busy client divides them into areas, so that it can answer a
+// message without going through them all. That only makes a shortlist, and the usual rules then
+// choose from it.
 import ./bounds { Bounds }
 import ./contacts { Sighting }
 import ./geometry { Distance, Motion, Point, Reach, Sector, Tick, sector_count, squared_gap }
@@ -13,9 +14,9 @@ data Area { members: List<Size>, bounds: Bounds, halves: (Size, Size)? = none }
 pub type Atlas {
   pub readonly peers: List<Sighting>,
   pub readonly lookahead: Tick,
-  areas: List<Area>,
+  areas: List<Area>,  // The first holds all the peers. An undivided atlas has none.
 }
-  claim @areas.size > 0 and every at in 0..@peers.size { @areas[0].members.has(at) }
+  claim @areas.is_empty() or every at in 0..@peers.size { @areas[0].members.has(at) }
   claim every area in @areas {
     area.is_bounded(@peers, @lookahead) and area.is_shared_out(@areas)
   }
@@ -64,12 +65,18 @@ fn Area.halved(self, peers: [Sighting], lookahead: Tick) -> (Area, Area)? {
   (try Area.of(first, peers, lookahead), try Area.of(second, peers, lookahead))
 }
 
-// Returns none if there are no peers.
-pub fn Atlas.of(take peers: List<Sighting>, lookahead: Tick) -> Atlas? {
-  claim if result is some(made) { made.peers == old peers and made.lookahead == lookahead }
+// An atlas that costs nothing to make, and whose every shortlist is all of its peers.
+pub fn Atlas.undivided(take peers: List<Sighting>, lookahead: Tick) -> Atlas {
+  Atlas { peers, lookahead, areas: [] }
+}
+
+pub fn Atlas.divided(take peers: List<Sighting>, lookahead: Tick) -> Atlas {
+  claim result.peers == old peers and result.lookahead == lookahead
   claim never panics
 
-  var areas: List<Area> = [try Area.of(List.filled_by(peers.size, at => at), peers, lookahead)]
+  whole = Area.of(List.filled_by(peers.size, at => at), peers, lookahead)
+    else return Atlas.undivided(peers, lookahead)
+  var areas: List<Area> = [whole]
   var done = 0
   while done < areas.size {
     invariant every area in areas { area.is_bounded(peers, lookahead) }
@@ -85,6 +92,8 @@ pub fn Atlas.of(take peers: List<Sighting>, lookahead: Tick) -> Atlas? {
 
   Atlas { peers, lookahead, areas }
 }
+
+pub fn Atlas.is_divided(self) -> Bool { not @areas.is_empty() }
 
 fn reaches(reach: Reach, sector: Sector, squared_distance: Int) -> Bool {
   squared_distance <= (reach[Int(sector)] else return true)
@@ -182,9 +191,27 @@ pub spec fn hides(other: Sighting, peer: Sighting, from: Point) -> Bool {
     and squared_gap(from, other.motion.position) < squared_gap(from, peer.motion.position)
 }
 
+// A list of all the peers borrows them, so that a client who isn't busy copies nothing.
+pub type Shortlist = everyone([Sighting]) | few(List<Sighting>)
+
+pub fn Shortlist.peers(self) -> [Sighting] {
+  match self {
+    :everyone(peers) => peers
+    :few(peers) => peers[..]
+  }
+}
+
 // Some of the peers, in their order, including all that the query seeks among those who are
 // eligible.
-pub fn Atlas.shortlist(self, query: Query, is_eligible: fn(Sighting) -> Bool) -> List<Sighting> {
+pub fn Atlas.shortlist(self, query: Query, is_eligible: fn(Sighting) -> Bool) -> Shortlist {
+  from self
+
+  if @is_divided() { :few(@sift(query, is_eligible)) } else { :everyone(@peers) }
+}
+
+// Goes through just the areas that can't be ruled out, and keeps those whom the query seeks.
+fn Atlas.sift(self, query: Query, is_eligible: fn(Sighting) -> Bool) -> List<Sighting> {
+  proved require @is_divided()
   claim every peer in result { @peers.has(peer) }
   claim every peer in @peers {
     if is_eligible(peer) and query.from.converges(peer.motion, query.sight, @lookahead) {
@@ -249,12 +276,12 @@ spec fn Atlas.explains(self, found: [Size], query: Query, reach: Reach) -> Bool 
 
 // Some of the peers, in their order, including those who are nearest to the seeker's reported
 // position, if that's a squared distance under `gap`. The seeker itself doesn't count.
-pub fn Atlas.shortlist_near(self, seeker: Report, gap: Int) -> List<Sighting> {
+pub fn Atlas.shortlist_near(self, seeker: Report, gap: Int) -> Shortlist {
   spec here = seeker.motion.position
-  claim every peer in result { @peers.has(peer) }
+  claim every peer in result.peers() { @peers.has(peer) }
   claim every peer in @peers {
     if peer.report.player != seeker.player and squared_gap(here, peer.motion.position) < gap {
-      any other in result {
+      any other in result.peers() {
         other.report.player != seeker.player
           and squared_gap(here, other.motion.position) <= squared_gap(here, peer.motion.position)
       }

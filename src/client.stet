@@ -25,16 +25,15 @@ pub type Client {
   motion: Motion,
   known: Roster,
   last_search: Tick? = none,  // This is none until the client has searched from where it appeared.
-  pub readonly view: List<Sighting> = [],
+  pub readonly view: Atlas,   // Where it estimates that each known peer is now.
   pub readonly contacts: Set<PlayerId> = Set(),
-  atlas: Atlas? = none,  // It only has one at a tick when it's busy.
 }
-  claim if @atlas is some(its) { its.peers == @view and its.lookahead == @rules.lookahead }
-  claim shows_everyone(@view, @known, @motion.position)
-  claim has_all_in_sight(@contacts, @view, @rules.sight) or @rules.cap == @contacts.size
+  claim @view.lookahead == @rules.lookahead
+  claim shows_everyone(@view.peers, @known, @motion.position)
+  claim has_all_in_sight(@contacts, @view.peers, @rules.sight) or @rules.cap == @contacts.size
   claim if @rules.cap is some(cap) { @contacts.size <= cap }
-  claim keeps_watch(@contacts, @view)
-  claim every player in @contacts { is_wanted(player, @view, @rules.sight) }
+  claim keeps_watch(@contacts, @view.peers)
+  claim every player in @contacts { is_wanted(player, @view.peers, @rules.sight) }
   claim @known.timeout == @rules.timeout
   claim every method { never_goes_back(old @known, @known) }
   claim every method { @rules == old @rules and @known.owner == old @known.owner }
@@ -43,7 +42,8 @@ pub fn Client.new(player: PlayerId, motion: Motion, rules: Rules) -> Client {
   claim result.known.owner == player and result.rules == rules
   claim result.known.peers.is_empty() and result.is_fresh()
 
-  Client { rules, motion, known: Roster(player, rules.timeout) }
+  view = Atlas.undivided([], rules.lookahead)
+  Client { rules, motion, known: Roster(player, rules.timeout), view }
 }
 
 fn sighting_of(peer: Peer, known: Roster, here: Point) -> Sighting {
@@ -102,24 +102,31 @@ pub fn Client.update(edit self, now: Tick, motion: Motion, inbox: [Message]) {
   claim @is_fresh() == (old self).is_fresh()
 
   // A cap that's exceeded is filled exactly. Any other changes nothing, not even the order.
-  claim if @rules.cap is some(cap) and contacts.choose(@view, @rules.sight).size > cap {
+  claim if @rules.cap is some(cap) and contacts.choose(@view.peers, @rules.sight).size > cap {
     @contacts.size == cap
-      and identical(@contacts, contacts.trim(contacts.choose(@view, @rules.sight), @view, cap))
+      and identical(
+        @contacts,
+        contacts.trim(contacts.choose(@view.peers, @rules.sight), @view.peers, cap),
+      )
   } else {
-    identical(@contacts, contacts.choose(@view, @rules.sight))
+    identical(@contacts, contacts.choose(@view.peers, @rules.sight))
   }
 
   @known.advance(now)
   for message in inbox { learn_from(edit @known, message) }
   @motion = motion
-  @view = @known.peers.map((_, peer) => sighting_of(peer, @known, motion.position))
-  chosen = contacts.choose(@view, @rules.sight)
-
-  // An atlas only pays for many messages, and it can't rule out peers who are in sight.
-  is_busy = inbox.size > busy_inbox + 4 * chosen.size
-  @contacts = if @rules.cap is some(cap) { contacts.trim(chosen, @view, cap) } else { chosen }
-  @atlas = if is_busy { Atlas.of(@view, @rules.lookahead) } else { none }
+  peers = @known.peers.map((_, peer) => sighting_of(peer, @known, motion.position))
+  chosen = contacts.choose(peers, @rules.sight)
+  should_divide = is_busy(inbox.size, chosen.size)
+  @contacts = if @rules.cap is some(cap) { contacts.trim(chosen, peers, cap) } else { chosen }
+  @view = if should_divide {
+    Atlas.divided(peers, @rules.lookahead)
+  } else {
+    Atlas.undivided(peers, @rules.lookahead)
+  }
 }
+
+fn is_busy(messages: Size, chosen: Size) -> Bool { messages > busy_inbox + 4 * chosen }
 
 // Whether the peer's newest report, carried forward to now, puts it within sight.
 pub spec fn Client.believes_in_sight(self, player: PlayerId) -> Bool {
@@ -133,7 +140,7 @@ pub fn Client.sees(self, player: PlayerId) -> Bool {
   claim never panics
 
   at = @known.peers.position(player) else return false
-  @view[at].squared_distance <= @rules.sight * @rules.sight
+  @view.peers[at].squared_distance <= @rules.sight * @rules.sight
 }
 
 spec fn Client.is_own(self, report: Report) -> Bool {

@@ -70,7 +70,7 @@ test "a peer who is left out isn't greeted, but is still seen, introduced and an
   expect ann.greet().map(sent => sent.to) == List.filled_by(16, at => at + 1)
   expect ann.sees(17)
 
-  everyone = ann.view.map(seen => seen.report)
+  everyone = ann.view.peers.map(seen => seen.report)
   last = client_at(17, 0, standing(17, 0), [:reply(ann.report(), everyone)])
   expect ann.answer(:greeting(last.greeting(), []))
     == [Envelope { to: 17, message: :reply(ann.report(), []) }]

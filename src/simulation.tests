@@ -87,7 +87,7 @@ fn Frame.contacts_of(self, id: PlayerId) -> List<PlayerId> { @clients[id].contac
 
 // Whether the report that `id` holds of `other` would put it within sight by now.
 fn Frame.thinks_near(self, id: PlayerId, other: PlayerId) -> Bool {
-  seen = @clients[id].view.first_where(each => each.report.player == other) else return false
+  seen = @clients[id].view.peers.first_where(each => each.report.player == other) else return false
   age = @now - seen.report.tick
   Motion { position, velocity } = seen.report.motion
   east = position.x + age * velocity.east - @bodies[id].x

@@ -35,14 +35,10 @@ fn Client.reply(self, greeting: Greeting) -> Envelope? {
 
   to = greeting.report.player
   asker = @asker(greeting)
-  shortlist = @atlas.map(its => {
-    query = Query { from: asker.motion, sight: @rules.sight, reach: greeting.reach }
-    its.shortlist(query, peer => asker.lacks(peer.report))
-  })
-
-  peers = if shortlist is some(few) { few[..] } else { @view[..] }
-  introduced = introductions.choose(peers, asker, @rules.sight, @rules.lookahead)
-  prove every seen in @view {
+  query = Query { from: asker.motion, sight: @rules.sight, reach: greeting.reach }
+  shortlist = @view.shortlist(query, peer => asker.lacks(peer.report))
+  introduced = introductions.choose(shortlist.peers(), asker, @rules.sight, @rules.lookahead)
+  prove every seen in @view.peers {
     if asker.lacks(seen.report) and @will_meet(greeting.report, seen.report) {
       introduced.has(seen.report)
     }

@@ -123,7 +123,7 @@ test "a greeting or a search that's dated in the future is ignored" {
 
 // The smallest square has many ties, shared spots and positions on a boundary. In the others, paths
 // cross and bend at the world's edge.
-test "a busy client answers just as it would without its atlas" (seed: Int) {
+test "a busy client answers just as it would with its atlas undivided" (seed: Int) {
   var rng = random.new(seed)
   (center, radius) = each((0, 5), (world_edge - 40, 40), (0, world_edge))
   rules = Rules { sight: rng.below(radius / 4 + 1), lookahead: rng.below(3).pow(4) }
@@ -141,8 +141,8 @@ test "a busy client answers just as it would without its atlas" (seed: Int) {
   words = List.filled_by(motions.size, id => word_from(id, 0, motions[id]))
   var hub = Client(200, standing(-world_edge, 0), rules)
   hub.update(rng.below(3), hub.motion, words)
-  expect hub.atlas is not none
-  plain = Client { ..hub, atlas: none }
+  expect hub.view.is_divided()
+  plain = Client { ..hub, view: Atlas.undivided(hub.view.peers, rules.lookahead) }
   for id, motion in motions[..20] {
     var asker = Client(id, motion, rules)
     asker.update(0, motion, words.last_items(id * id / 2))

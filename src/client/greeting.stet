@@ -9,7 +9,8 @@ spec fn Client.is_told_by(self, greeting: Greeting) -> Bool {
 fn Client.greeting(self) -> Frozen<Greeting> {
   var reach: Reach = [none; geometry.sector_count]
   for index, sector in Sector.all {
-    reach[index] = contacts.find_nearest(@view, sector).map(at => @view[at].squared_distance)
+    reach[index] =
+      contacts.find_nearest(@view.peers, sector).map(at => @view.peers[at].squared_distance)
   }
 
   Frozen.of(Greeting { report: @report(), contacts: @contacts, reach })
@@ -18,8 +19,8 @@ fn Client.greeting(self) -> Frozen<Greeting> {
 // A contact in sight greets back, and is told in the reply. One that's watched from afar may never
 // do that, so it's told unasked of everyone known here who will meet it.
 spec fn Client.is_news_for(self, contact: PlayerId, told: [Report]) -> Bool {
-  (every report in told { @known.holds(report) }) and every watched in @view {
-    every other in @view {
+  (every report in told { @known.holds(report) }) and every watched in @view.peers {
+    every other in @view.peers {
       if watched.report.player == contact
           and watched.squared_distance > @rules.sight * @rules.sight
           and other.report.player != contact
@@ -47,9 +48,9 @@ fn Client.news_for(self, contact: PlayerId) -> List<Report> {
   claim @is_news_for(contact, result)
 
   at = @known.peers.position(contact) else panic("every contact is a known peer")
-  seen = @view[at]
-  introduced = introductions.unasked(@view, seen, @rules.sight, @rules.lookahead)
-  prove every other in @view {
+  seen = @view.peers[at]
+  introduced = introductions.unasked(@view.peers, seen, @rules.sight, @rules.lookahead)
+  prove every other in @view.peers {
     if @will_meet(seen.report, other.report) {
       seen.motion.converges(other.motion, @rules.sight, @rules.lookahead)
     }

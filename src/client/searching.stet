@@ -39,15 +39,15 @@ pub fn Client.is_search_due(self) -> Bool {
 
 // Starts a search at the nearest known peer, and at `entry`, which is any player who is online.
 pub fn Client.search(edit self, entry: PlayerId?) -> List<Envelope> {
-  claim result.is_empty() == (entry is none and @view.is_empty())
+  claim result.is_empty() == (entry is none and @view.peers.is_empty())
   claim never panics
   claim @has_searched_at(@known.now) and @knows_same_as(old self)
   claim if entry is some(player) {
     any sent in result { sent.to == player }
   }
 
-  claim every peer in @view {
-    any nearest in @view {
+  claim every peer in @view.peers {
+    any nearest in @view.peers {
       nearest.squared_distance <= peer.squared_distance and result[0].to == nearest.report.player
     }
   }
@@ -59,7 +59,7 @@ pub fn Client.search(edit self, entry: PlayerId?) -> List<Envelope> {
 
   @last_search = @known.now
   var starts = List<PlayerId>()
-  if @view.min_by(peer => peer.squared_distance) is some(nearest) {
+  if @view.peers.min_by(peer => peer.squared_distance) is some(nearest) {
     starts.push(nearest.report.player)
   }
 
@@ -76,14 +76,14 @@ spec fn Client.is_next_hop(self, greeting: Frozen<Greeting>, gap: Int, sent: Env
     some(Envelope { to, message: :search(passed, left) }) => identical(passed, greeting)
       and to != seeker.player
       and left < squared_gap(seeker.motion.position, @motion.position)
-      and is_nobody_nearer(@view, seeker, left)
-      and any peer in @view {
+      and is_nobody_nearer(@view.peers, seeker, left)
+      and any peer in @view.peers {
         peer.report.player == to
           and squared_gap(seeker.motion.position, peer.motion.position) == left
       }
     some(_) => false
     none => is_nobody_nearer(
-      @view,
+      @view.peers,
       seeker,
       min(gap, squared_gap(seeker.motion.position, @motion.position)),
     )
@@ -104,14 +104,14 @@ fn Client.forward(self, greeting: Frozen<Greeting>, gap: Int) -> Envelope? {
   seeker = greeting.report
   target = seeker.motion.position
   var next: PlayerId? = none, least = min(gap, target.squared_distance(@motion.position))
-  shortlist = @atlas.map(its => its.shortlist_near(seeker, least))
-  peers = if shortlist is some(few) { few[..] } else { @view[..] }
+  shortlist = @view.shortlist_near(seeker, least)
+  peers = shortlist.peers()
   spec limit = least
   for at, peer in peers {
     invariant if next is none { least == limit } else { 0 <= least < limit }
     invariant is_nobody_nearer(peers[..at], seeker, least)
     invariant if next is some(to) {
-      to != seeker.player and any held in @view {
+      to != seeker.player and any held in @view.peers {
         held.report.player == to and squared_gap(target, held.motion.position) == least
       }
     }

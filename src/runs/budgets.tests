@@ -120,7 +120,7 @@ test "a teleport's search overtakes the line" with scenarios {
 
 test "a far lookout of a player who is over budget keeps hearing from it" (seed: Int) {
   text = "0 crowd fan 5 0 0 20 0\n0 join ann 100 0\n0 join far 9000 0\n30 budget ann 1\nrecheck 0"
-  expect clients_after(text, seed)[6].view
+  expect clients_after(text, seed)[6].view.peers
     .any(seen => seen.report.player == 5 and seen.is_confirmed)
 }
 
