@@ -6,6 +6,8 @@ import ./contacts { Sighting }
 import ./geometry { Distance, Motion, Point, Reach, Sector, Tick, sector_count, squared_gap }
 import ./roster { Report }
 
+// This only affects speed, and is a rule of thumb. Going through eight peers costs about as much as
+// ruling out their halves: 3 here is no faster, and 33 is about a tenth slower.
 const smallest_to_halve = 9
 
 // `members` are positions in the atlas's peers, and `halves` are positions in its areas.

@@ -10,7 +10,14 @@ import ./learning { carries, is_word_from, learn_from }
 import ./messages { Envelope, Greeting, Message }
 import ./roster { Peer, PlayerId, Report, Roster, never_goes_back }
 
-const busy_inbox = 32  // This only affects speed.
+// These two only affect speed, and are rules of thumb. Dividing the view pays for itself at a few
+// dozen messages: a ring's hub does as well with 0 here, and up to a fifth worse with 128.
+const busy_inbox = 32
+
+// A contact sends a greeting and perhaps a reply at each tick, and delays bunch those up. That's no
+// reason to divide, since peers in sight can't be ruled out. With 0, a packed crowd is slower, and
+// with 16, a ring's hub is.
+const usual_messages_per_contact = 4
 
 pub data Rules {
   sight: Distance = 100,
@@ -126,7 +133,10 @@ pub fn Client.update(edit self, now: Tick, motion: Motion, inbox: [Message]) {
   }
 }
 
-fn is_busy(messages: Size, chosen: Size) -> Bool { messages > busy_inbox + 4 * chosen }
+// Whether the client gets far more messages than the contacts that it chose would explain.
+fn is_busy(messages: Size, chosen: Size) -> Bool {
+  messages > busy_inbox + usual_messages_per_contact * chosen
+}
 
 // Whether the peer's newest report, carried forward to now, puts it within sight.
 pub spec fn Client.believes_in_sight(self, player: PlayerId) -> Bool {
