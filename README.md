@@ -45,7 +45,7 @@ With no file, the script is read from standard input. The same script and seed g
 
 ## What a client does
 - It keeps the newest position and course that it has heard for each peer, and assumes that the peer has carried on that way.
-- It connects to everyone it knows within sight, and to a *lookout*, the nearest peer it knows, in each of eight compass sectors. If it has only heard of that peer secondhand, it also keeps the nearest one that it has heard from directly. A cap on its contacts, described below, may leave out some of those in sight.
+- It connects to everyone it knows within sight, and to a *lookout*, the nearest peer it knows, in each of eight compass sectors. If it has only heard of that peer secondhand, it also keeps a *backup*, the nearest one there that it has heard from directly. A cap on its contacts, described below, may leave out some of those in sight.
 - It greets each contact at every tick. The contact introduces anyone whose path is converging with the client's, and anyone who would be a nearer lookout. A contact who is out of sight may never greet back, so the greeting to it names anyone whose path is converging with its own.
 - It searches when it joins or teleports, when it's alone, and now and then besides. A search starts at the nearest known peer and at a player named by a lobby, which knows only who is online. It's passed from peer to peer toward the client's position, and each of them makes introductions.
 
@@ -87,7 +87,7 @@ Players who have left cost no time. A player who is everybody's lookout costs ab
 ## Capping contacts
 With `contacts N`, a client still chooses its contacts afresh at each tick. If that gives more than N, it leaves out the farthest, by its own estimate, until N remain. Of two equally far, the one who first joined later goes first. The rest keep their order.
 
-**A cap never leaves a sector without its lookout,** however far away that is. If the lookout is only known secondhand, the nearest peer there that has been heard from directly is spared too. The next farthest goes in place of one who is spared, even if it's in sight. That spares at most two in each sector, so a cap of 16 always has room for them.
+**A cap never leaves a sector without its lookout,** however far away that is. The lookout's backup, if it has one, is spared too. The next farthest goes in place of one who is spared, even if it's in sight. That spares at most two in each sector, so a cap of 16 always has room for them.
 
 A peer who is left out isn't greeted or listed under `ends with`, and a waiting greeting to it is dropped. But it's still known: the two can be in touch, it's introduced to others, and it gets a reply to each greeting, like any peer who isn't a contact. So a cap can mean more messages, and not fewer. A contact in sight only gets introductions by greeting back or searching, so a player whom everyone leaves out can't pass on what it knows until it's asked. A player whom many others choose may still have more than N connections.
 

@@ -1,8 +1,11 @@
 // Which of the peers that it knows a client connects to.
+//
+// A sector's lookout is the nearest peer there. If that's only a rumor, who may be gone or out of
+// reach, the nearest confirmed peer there is its backup. Those two are said to be on watch.
 import ./geometry { Distance, Motion, Point, Sector }
 import ./roster { PlayerId, Report }
 
-pub const min_cap = 16  // This has room for two lookouts in each sector.
+pub const min_cap = 16  // This has room for a lookout and a backup in each sector.
 pub const max_cap = 1_000_000_000
 
 // The most contacts that a client may have.
@@ -78,18 +81,47 @@ pub spec fn is_covered(contacts: Set<PlayerId>, view: [Sighting], peer: Sighting
   }
 }
 
-// Whether the player is in sight, or the nearest in its sector, or the nearest confirmed one there.
-pub spec fn is_wanted(player: PlayerId, view: [Sighting], sight: Distance) -> Bool {
-  any peer in view {
-    peer.report.player == player
-      and (peer.squared_distance <= sight * sight or every other in view {
-        if other.sector == peer.sector and (other.is_confirmed or not peer.is_confirmed) {
-          covers(peer, other)
-        }
-      })
+// Whether `peer` is as near as any in its sector, or is confirmed and as near as any such one
+// there.
+spec fn leads_its_sector(peer: Sighting, view: [Sighting]) -> Bool {
+  every other in view {
+    if other.sector == peer.sector and (other.is_confirmed or not peer.is_confirmed) {
+      covers(peer, other)
+    }
   }
 }
 
+// Whether the player could be a sector's lookout or its backup, whichever way ties are broken.
+spec fn is_on_watch(player: PlayerId, view: [Sighting]) -> Bool {
+  any peer in view {
+    peer.report.player == player and peer.sector is not none and leads_its_sector(peer, view)
+  }
+}
+
+pub spec fn is_wanted(player: PlayerId, view: [Sighting], sight: Distance) -> Bool {
+  any peer in view {
+    peer.report.player == player
+      and (peer.squared_distance <= sight * sight or leads_its_sector(peer, view))
+  }
+}
+
+// Who is on watch in one sector.
+data Watch { lookout: read Sighting, backup: read Sighting? }
+
+// Returns none if the sector is empty. A tie goes to whoever comes first in `peers`, so a backup
+// may be just as near as its lookout.
+fn Watch.of(peers: [Sighting], sector: Sector) -> Watch? {
+  lookout = peers[try find_nearest(peers, sector)]
+  if not lookout.is_confirmed and find_nearest(peers, sector, only_confirmed: true) is some(at) {
+    return Watch { lookout, backup: peers[at] }
+  }
+
+  Watch { lookout, backup: none }
+}
+
+// Everyone in sight, and everyone on watch. A tie goes to the peer who has been known for longer,
+// and a rumored lookout is chosen even if its backup is just as near. A cap breaks ties otherwise:
+// see `spared_by_cap`.
 pub fn choose(view: [Sighting], sight: Distance) -> Set<PlayerId> {
   claim has_all_in_sight(result, view, sight) and keeps_watch(result, view)
   claim every player in result { is_wanted(player, view, sight) }
@@ -99,37 +131,26 @@ pub fn choose(view: [Sighting], sight: Distance) -> Set<PlayerId> {
     if peer.squared_distance <= sight * sight { chosen.add(peer.report.player) }
   }
 
-  // A rumored peer may be gone or out of reach, so the old lookout stays until the new one answers.
   for done, sector in Sector.all {
     invariant every peer in view {
       if peer.sector is some(its) and Int(its) < done { is_covered(chosen, view, peer) }
     }
 
-    if find_nearest(view, sector) is some(at) { chosen.add(view[at].report.player) }
-    if find_nearest(view, sector, only_confirmed: true) is some(at) {
-      chosen.add(view[at].report.player)
-    }
+    watch = Watch.of(view, sector) else continue
+    chosen.add(watch.lookout.report.player)
+    if watch.backup is some(backup) { chosen.add(backup.report.player) }
   }
 
   chosen
 }
 
-// Whether the player is the nearest in some sector, or the nearest confirmed one there.
-spec fn is_lookout(player: PlayerId, view: [Sighting]) -> Bool {
-  any peer in view {
-    peer.report.player == player and peer.sector is not none and every other in view {
-      if other.sector == peer.sector and (other.is_confirmed or not peer.is_confirmed) {
-        covers(peer, other)
-      }
-    }
-  }
-}
-
-// The fewest peers who keep watch: in each sector, the nearest confirmed one, and a rumored one if
-// it's nearer still.
-fn lookouts(peers: [Sighting]) -> Set<PlayerId> {
+// The fewest peers who keep watch. This differs from `choose` on ties, and has to, since each place
+// that's spared costs another contact its own. A backup who is as near as its lookout is spared in
+// its place. And `trim` gives the peers by rank, so any other tie goes to whoever first joined
+// sooner.
+fn spared_by_cap(peers: [Sighting]) -> Set<PlayerId> {
   claim keeps_watch(result, peers) and result.size <= min_cap
-  claim every player in result { is_lookout(player, peers) }
+  claim every player in result { is_on_watch(player, peers) }
 
   var found = Set<PlayerId>()
   for done, sector in Sector.all {
@@ -138,12 +159,13 @@ fn lookouts(peers: [Sighting]) -> Set<PlayerId> {
       if peer.sector is some(its) and Int(its) < done { is_covered(found, peers, peer) }
     }
 
-    nearest = find_nearest(peers, sector) else continue
-    surest = find_nearest(peers, sector, only_confirmed: true) else nearest
-    found.add(peers[surest].report.player)
-    if peers[nearest].squared_distance < peers[surest].squared_distance {
-      found.add(peers[nearest].report.player)
+    watch = Watch.of(peers, sector) else continue
+    if watch.backup is some(backup) {
+      found.add(backup.report.player)
+      if backup.squared_distance == watch.lookout.squared_distance { continue }
     }
+
+    found.add(watch.lookout.report.player)
   }
 
   found
@@ -208,7 +230,8 @@ fn fill(edit kept: Set<PlayerId>, ranked: [Sighting], cap: Cap) {
   }
 }
 
-// Leaves out the farthest of those who were chosen until `cap` remain, but never a lookout.
+// Leaves out the farthest of those who were chosen until `cap` remain, but keeps watch in each
+// sector.
 pub fn trim(take chosen: Set<PlayerId>, view: [Sighting], cap: Cap) -> Set<PlayerId> {
   proved require keeps_watch(chosen, view)
   proved require every player in chosen {
@@ -224,11 +247,11 @@ pub fn trim(take chosen: Set<PlayerId>, view: [Sighting], cap: Cap) -> Set<Playe
   // No crowd is so dense that it blinds the client in some direction.
   claim keeps_watch(result, view)
 
-  // Only a lookout stays in place of someone who outranks it.
+  // Only a lookout or a backup stays in place of someone who outranks it.
   claim every peer in view {
     if (old chosen).has(peer.report.player) and not result.has(peer.report.player) {
       every player in result {
-        ranks_as_high(player, peer, view) or is_lookout(player, view)
+        ranks_as_high(player, peer, view) or is_on_watch(player, view)
       }
     }
   }
@@ -236,8 +259,8 @@ pub fn trim(take chosen: Set<PlayerId>, view: [Sighting], cap: Cap) -> Set<Playe
   if chosen.size <= cap { return chosen }
 
   ranked = nearest_first(chosen, view)
-  var kept = lookouts(ranked)
-  proof lookouts_carry_over(kept, chosen, ranked, view)
+  var kept = spared_by_cap(ranked)
+  proof watch_carries_over(kept, chosen, ranked, view)
   spec spared = kept
   fill(edit kept, ranked, cap)
   prove chosen.has_all(kept)
@@ -250,7 +273,7 @@ pub fn trim(take chosen: Set<PlayerId>, view: [Sighting], cap: Cap) -> Set<Playe
   prove every peer in view {
     if chosen.has(peer.report.player) and not kept.has(peer.report.player) {
       every player in kept {
-        ranks_as_high(player, peer, view) or is_lookout(player, view)
+        ranks_as_high(player, peer, view) or is_on_watch(player, view)
       }
     }
   } by {
@@ -278,15 +301,15 @@ proof fn subset_is_no_larger(part: Set<PlayerId>, whole: Set<PlayerId>) {
   claim if whole.has_all(part) { part.size <= whole.size }
 }
 
-// The lookouts among those who were chosen are the lookouts of the whole view.
-proof fn lookouts_carry_over(
+// Those on watch among the chosen are on watch in the whole view.
+proof fn watch_carries_over(
   found: Set<PlayerId>,
   chosen: Set<PlayerId>,
   peers: [Sighting],
   view: [Sighting],
 ) {
   require keeps_watch(chosen, view), shows_just(peers, chosen, view)
-  require keeps_watch(found, peers), every player in found { is_lookout(player, peers) }
+  require keeps_watch(found, peers), every player in found { is_on_watch(player, peers) }
   claim keeps_watch(found, view)
-  claim every player in found { is_lookout(player, view) }
+  claim every player in found { is_on_watch(player, view) }
 }

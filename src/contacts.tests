@@ -32,13 +32,18 @@ test "a peer on the same spot displaces no lookout" {
   expect chosen_among([(0, 0, :firsthand), (each(-50, 0, 50), each(-50, 50), :firsthand)]) == [0, 1]
 }
 
-test "a lookout is only dropped once a nearer one has answered" {
+test "a backup is only dropped once the lookout has answered" {
   expect chosen_among([(0, 90, :firsthand), (0, 50, :secondhand)]) == [0, 1]
   expect chosen_among([(0, 90, :firsthand), (0, 50, :firsthand)]) == [1]
 }
 
 test "a tie keeps one of the two" {
   expect chosen_among([(30, 40, :firsthand), (0, 50, :firsthand)]) == [0]
+}
+
+test "a rumor who was known first is the lookout, even if a confirmed peer is just as near" {
+  expect chosen_among([(0, 50, :secondhand), (30, 40, :firsthand)]) == [0, 1]
+  expect chosen_among([(30, 40, :firsthand), (0, 50, :secondhand)]) == [0]
 }
 
 // Whom a cap of 16 leaves out, in whichever order the client came to know its peers.
@@ -60,7 +65,7 @@ test "a cap spares the only contact in a sector, in sight or at any distance" {
   expect left_out(huddle(16, 1) + [(0, each(-9, -world_edge), each(roster.Source.all))]) == [15]
 }
 
-test "a cap spares a lookout until a nearer one has answered" {
+test "a cap spares a backup until the lookout has answered" {
   expect left_out(huddle(16, 1) + [(0, -9, :firsthand), (0, -5, :secondhand)]) == [14, 15]
   expect left_out(huddle(16, 1) + [(0, -9, :firsthand), (0, -5, :firsthand)]) == [15, 16]
 }
@@ -69,7 +74,7 @@ test "a cap doesn't spare a rumored peer if a confirmed one is just as near" {
   expect left_out(huddle(15, 1) + [(0, -9, :secondhand), (0, -9, :firsthand)]) == [15]
 }
 
-test "lookouts can fill the whole of the least cap" {
+test "lookouts and their backups can fill the whole of the least cap" {
   var peers = huddle(3, 0)
   for (x, y) in [(0, 1), (1, 1), (1, 0), (1, -1), (0, -1), (-1, -1), (-1, 0), (-1, 1)] {
     peers += [(90 * x, 90 * y, :firsthand), (50 * x, 50 * y, :secondhand)]
