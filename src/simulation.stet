@@ -8,22 +8,19 @@ import ./messages { Message }
 import ./network { Network }
 import ./roster { PlayerId }
 import ./script { Action, Script }
+import ./tally { Tally, counts_tick }
 import ./uplink { Uplink }
 import ./wandering { Roaming }
 
 // One player's connections, over all the ticks for which it was online.
 pub data Connections {
-  ticks: Int = 0,
-  total: Int = 0,
-  peak: Int = 0,
+  tally: Tally = Tally {},
   at_end: List<PlayerId>? = none,  // The contacts that it chose, or none if it ended offline.
 }
 
-// What one player sent, over the ticks after the warmup for which it was online.
+// What one player sent, over the ticks for which it was online, from the warmup's own tick on.
 pub data Load {
-  ticks: Int = 0,
-  total: Int = 0,
-  peak: Int = 0,
+  sent: Tally = Tally {},
   ticks_behind: Int = 0,  // Those that it ended with messages waiting.
   longest_wait: Int = 0,
 }
@@ -261,12 +258,6 @@ fn count_watchers(online: Map<PlayerId, Player>) -> Map<PlayerId, Int> {
   watchers
 }
 
-spec fn counts_tick(before: Connections, after: Connections, count: Int) -> Bool {
-  after.ticks == before.ticks + 1
-    and after.total == before.total + count
-    and after.peak == max(before.peak, count)
-}
-
 // Whether each has the other within sight, by its own estimate of where the other is.
 spec fn World.are_in_touch(self, pair: Pair) -> Bool {
   @online.get(pair.0) is some(one)
@@ -325,7 +316,7 @@ fn World.keep_score(edit self, now: Tick) {
   claim @connections.size == old @connections.size
   claim every id, before in old @connections {
     if @online.has(id) {
-      counts_tick(before, @connections[id], connection_count(@online, id))
+      counts_tick(before.tally, @connections[id].tally, connection_count(@online, id))
     } else {
       @connections[id] == before
     }
@@ -342,17 +333,13 @@ fn World.keep_score(edit self, now: Tick) {
   for id, player in @online {
     invariant every other, before in old @connections {
       if @online.has(other) and not _rest.has(other) {
-        counts_tick(before, @connections[other], connection_count(@online, other))
+        counts_tick(before.tally, @connections[other].tally, connection_count(@online, other))
       } else {
         @connections[other] == before
       }
     }
 
-    count = player.client.contacts.size + (watchers.get(id) else 0)
-    edit counts = @connections[id]
-    counts.ticks += 1
-    counts.total += count
-    counts.peak = max(counts.peak, count)
+    @connections[id].tally.add_tick(player.client.contacts.size + (watchers.get(id) else 0))
   }
 }
 
@@ -363,9 +350,7 @@ fn World.measure_loads(edit self, now: Tick) {
   for id, _ in @online {
     uplink = @uplinks[id]
     edit load = @loads[id]
-    load.ticks += 1
-    load.total += uplink.last_sent
-    load.peak = max(load.peak, uplink.last_sent)
+    load.sent.add_tick(uplink.last_sent)
     if uplink.wait(now) is some(wait) {
       load.ticks_behind += 1
       load.longest_wait = max(load.longest_wait, wait)

@@ -124,9 +124,7 @@ fn modeled_connections(frames: [Frame], id: PlayerId) -> Connections {
     .map(frame => frame.links().count(link => link.0 == id or link.1 == id))
   end = frames[frames.size - 1]
   Connections {
-    ticks: sizes.size,
-    total: sizes.sum(),
-    peak: sizes.max() else 0,
+    tally: Tally { ticks: sizes.size, total: sizes.sum(), peak: sizes.max() else 0 },
     at_end: if end.bodies.has(id) { end.contacts_of(id) } else { none },
   }
 }

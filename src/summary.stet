@@ -2,6 +2,7 @@
 import ./encounters { Arrival, Encounter }
 import ./script { Script }
 import ./simulation { Connections, Results, Uploads }
+import ./tally { Tally }
 
 // Each list has at most `top` entries.
 pub fn overview(plan: Script, results: Results, top: Size) -> Text {
@@ -33,8 +34,8 @@ pub fn overview(plan: Script, results: Results, top: Size) -> Text {
     "{heading(each, plan.names)}, out of touch for {ticks(each.lost_touch)}"
   })
 
-  counts = results.connections.map(each => (each.ticks, each.total, each.peak))
-  text += "\nConnections per player: {mean_and_peak(counts, plan.names)}\n"
+  tallies = results.connections.map(each => each.tally)
+  text += "\nConnections per player: {mean_and_peak(tallies, plan.names)}\n"
   text += "Messages: {results.messages_sent} sent, {results.messages_lost} lost\n"
   text += "Searches: {results.searches}\n"
   if results.uploads is some(uploads) { text += budget_lines(uploads, top, plan.names) }
@@ -44,8 +45,7 @@ pub fn overview(plan: Script, results: Results, top: Size) -> Text {
 fn budget_lines(uploads: Uploads, top: Size, names: [Text]) -> Text {
   Uploads { replaced, dropped, waiting, loads } = uploads
   var text = "Unsent: {replaced} replaced, {dropped} dropped, {waiting} still waiting\n"
-  counts = loads.map(each => (each.ticks, each.total, each.peak))
-  text += "Sent per player and tick: {mean_and_peak(counts, names)}\n"
+  text += "Sent per player and tick: {mean_and_peak(loads.map(load => load.sent), names)}\n"
 
   behind = List
     .filled_by(loads.size, id => id)
@@ -57,23 +57,24 @@ fn budget_lines(uploads: Uploads, top: Size, names: [Text]) -> Text {
   })
 }
 
-// `counts` has each player's ticks, its total over them and its peak.
-fn mean_and_peak(counts: [(Int, Int, Int)], names: [Text]) -> Text {
-  mean = average(counts.sum(((_, total, _)) => total), counts.sum(((online, _, _)) => online))
-  busiest = counts.find_max_by(((_, _, peak)) => peak) else return "mean {mean}"
-  "mean {mean}, peak {counts[busiest].2} ({names[busiest]})"
+// There's a tally for each player.
+fn mean_and_peak(tallies: [Tally], names: [Text]) -> Text {
+  mean = average(tallies.sum(each => each.total), tallies.sum(each => each.ticks))
+  busiest = tallies.find_max_by(each => each.peak) else return "mean {mean}"
+  "mean {mean}, peak {tallies[busiest].peak} ({names[busiest]})"
 }
 
 pub fn by_player(plan: Script, connections: [Connections]) -> Text {
   var text = "\n"
-  for id, counts in connections {
-    ending = match counts.at_end {
+  for id, player in connections {
+    Connections { tally, at_end } = player
+    ending = match at_end {
       none => "ends offline"
       some([]) => "ends alone"
       some(contacts) => "ends with {contacts.map(each => plan.names[each]).join(" ")}"
     }
 
-    text += "{plan.names[id]}: mean {average(counts.total, counts.ticks)}, peak {counts.peak}, {ending}\n"
+    text += "{plan.names[id]}: mean {average(tally.total, tally.ticks)}, peak {tally.peak}, {ending}\n"
   }
 
   text

@@ -60,9 +60,9 @@ test "the worst come first, and the means go by the ticks for which players were
   ]
 
   connections = [
-    Connections { ticks: 100, total: 88, peak: 1, at_end: [2] },
-    Connections { ticks: 10, total: 20, peak: 2 },
-    Connections { ticks: 40, total: 12, peak: 1, at_end: [] },
+    Connections { tally: Tally { ticks: 100, total: 88, peak: 1 }, at_end: [2] },
+    Connections { tally: Tally { ticks: 10, total: 20, peak: 2 } },
+    Connections { tally: Tally { ticks: 40, total: 12, peak: 1 }, at_end: [] },
   ]
 
   expect report_of(found, connections, 2) == """
@@ -107,10 +107,10 @@ fn budget_lines_of(loads: [Load], top: Size) -> Text {
 
 test "players over budget are listed by their longest wait, and then by who joined first" {
   loads = [
-    Load { ticks: 10, total: 9, peak: 2, ticks_behind: 1, longest_wait: 1 },
-    Load { ticks: 10, total: 30, peak: 5 },
-    Load { ticks: 5, total: 20, peak: 5, ticks_behind: 2, longest_wait: 6 },
-    Load { ticks: 5, total: 5, peak: 1, ticks_behind: 4, longest_wait: 1 },
+    Load { sent: Tally { ticks: 10, total: 9, peak: 2 }, ticks_behind: 1, longest_wait: 1 },
+    Load { sent: Tally { ticks: 10, total: 30, peak: 5 } },
+    Load { sent: Tally { ticks: 5, total: 20, peak: 5 }, ticks_behind: 2, longest_wait: 6 },
+    Load { sent: Tally { ticks: 5, total: 5, peak: 1 }, ticks_behind: 4, longest_wait: 1 },
   ]
 
   expect budget_lines_of(loads, 2) == """

@@ -161,7 +161,7 @@ test "a budget that's just enough only adds its own figures, and any less holds 
   seed: Int,
 ) {
   text = Stage(acts).script()
-  most = loads_of(played("{text}budget 1000000000", seed)).map(load => load.peak).max() else 0
+  most = loads_of(played("{text}budget 1000000000", seed)).map(load => load.sent.peak).max() else 0
   results = played("{text}budget {most}", seed)
   expect Results { ..results, uploads: none } == played(text, seed)
   expect results.uploads is some(Uploads { replaced: 0, dropped: 0, waiting: 0, .. })
@@ -176,9 +176,10 @@ test "a budget that's just enough only adds its own figures, and any less holds 
 test "the loads add up to what the network carried" (acts: Acts, budget: Who, seed: Int) {
   text = "{Stage(acts).script()}budget {budget}\n"
   whole = played(text, seed)
-  expect loads_of(whole).sum(load => load.total) == whole.messages_sent
-  expect loads_of(whole).map(load => load.ticks) == whole.connections.map(each => each.ticks)
-  expect loads_of(whole).all(load => load.peak <= budget)
+  expect loads_of(whole).sum(load => load.sent.total) == whole.messages_sent
+  expect loads_of(whole).map(load => load.sent.ticks)
+    == whole.connections.map(each => each.tally.ticks)
+  expect loads_of(whole).all(load => load.sent.peak <= budget)
 }
 
 test "a crowd that's over budget is listed up to --top" with scenarios {

@@ -2,6 +2,7 @@
 // same figures with a model.
 import server/scenarios
 import ../simulation { Connections }
+import ../tally { Tally }
 import ./helpers { played, report_for, saved_report }
 
 // Encounters
@@ -64,8 +65,8 @@ test "a mutual contact counts once, over the ticks for which the player was onli
   // so forgets him at tick 15. He is back at tick 18, and she hears of it at tick 19.
   text = "latency 1 1\ntimeout 5\nticks 20\n0 join ann 0 0\n0 join bob 9 0\n10 disconnect bob\n18 join bob 0 9"
   expect played(text, 1).connections == [
-    Connections { ticks: 20, total: 15, peak: 1, at_end: [1] },
-    Connections { ticks: 12, total: 10, peak: 1, at_end: [0] },
+    Connections { tally: Tally { ticks: 20, total: 15, peak: 1 }, at_end: [1] },
+    Connections { tally: Tally { ticks: 12, total: 10, peak: 1 }, at_end: [0] },
   ]
 }
 

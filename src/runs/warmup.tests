@@ -4,6 +4,7 @@ import ../main { with_tool }
 import ../script
 import ../simulation { Acts, Load, Results, Stage, Uploads, Who }
 import ../summary
+import ../tally { Tally }
 import ./helpers { head_on, in_table, loads_of, outcomes, played, report_for, saved_report }
 
 test "only the encounters that began before the warmup stay out of the table" {
@@ -135,8 +136,8 @@ test "the warmup leaves ticks out of the loads, but not out of a wait or of what
     dropped: 1,
     waiting: 0,
     loads: [
-      Load { ticks: 5, total: 5, peak: 1 },
-      Load { ticks: 2, ticks_behind: 2, longest_wait: 4 },
+      Load { sent: Tally { ticks: 5, total: 5, peak: 1 } },
+      Load { sent: Tally { ticks: 2 }, ticks_behind: 2, longest_wait: 4 },
     ],
   }
 }
@@ -146,9 +147,9 @@ test "under a budget, the warmup changes only the figures" (acts: Acts, budget: 
   whole = played(text, seed)
   last = played("{text}warmup 19", seed)
   for id, load in loads_of(last) {
-    expect load.ticks == if whole.connections[id].at_end is none { 0 } else { 1 }
+    expect load.sent.ticks == if whole.connections[id].at_end is none { 0 } else { 1 }
     expect load == Load {}
-      or (load.ticks == 1 and load.total == load.peak and load.ticks_behind <= 1)
+      or (load.sent.ticks == 1 and load.sent.total == load.sent.peak and load.ticks_behind <= 1)
   }
 
   expect in_table(last) == whole.encounters.filter(each => each.start == 19)
