@@ -217,47 +217,6 @@ fn World.run_clients(edit self, now: Tick) {
   }
 }
 
-// Whether `peer` has the player as a contact, without being one of the player's own.
-spec fn is_watcher(peer_id: PlayerId, peer: Player, id: PlayerId, player: Player) -> Bool {
-  peer.client.contacts.has(id) and not player.client.contacts.has(peer_id)
-}
-
-// A player's own contacts, and everyone else online who has it as a contact.
-spec fn connection_count(online: Map<PlayerId, Player>, id: PlayerId) -> Int {
-  player = online.get(id) else return 0
-  player.client.contacts.size + online.count((other, peer) => is_watcher(other, peer, id, player))
-}
-
-// For each player, the connections that only the other end chose, if there are any.
-fn count_watchers(online: Map<PlayerId, Player>) -> Map<PlayerId, Int> {
-  claim every id, player in online {
-    player.client.contacts.size + (result.get(id) else 0) == connection_count(online, id)
-  }
-
-  var watchers = Map<PlayerId, Int>()
-  for peer_id, peer in online {
-    invariant every id, player in online {
-      (watchers.get(id) else 0)
-          + _rest.entry_list().count(entry => is_watcher(entry.key, entry.value, id, player))
-        == online.count((other, its) => is_watcher(other, its, id, player))
-    }
-
-    spec before = watchers
-    for contact in peer.client.contacts {
-      invariant every id, player in online {
-        (watchers.get(id) else 0) - (before.get(id) else 0)
-          == if is_watcher(peer_id, peer, id, player) and not _rest.has(id) { 1 } else { 0 }
-      }
-
-      if online.get(contact) is some(watched) and not watched.client.contacts.has(peer_id) {
-        watchers.increment(contact)
-      }
-    }
-  }
-
-  watchers
-}
-
 // Whether each has the other within sight, by its own estimate of where the other is.
 spec fn World.are_in_touch(self, pair: Pair) -> Bool {
   @online.get(pair.0) is some(one)
@@ -266,7 +225,7 @@ spec fn World.are_in_touch(self, pair: Pair) -> Bool {
     and two.client.believes_in_sight(pair.0)
 }
 
-fn World.keep_score(edit self, now: Tick) {
+fn World.score_encounters(edit self, now: Tick) {
   proved require @referee.is_ready_for(now)
   claim @referee.is_ready_for(now + 1)
 
@@ -310,7 +269,61 @@ fn World.keep_score(edit self, now: Tick) {
   }
 
   // Scoring changes nothing that the clients or the network go by.
-  claim identical(self, World { ..old self, referee: @referee, connections: @connections })
+  claim identical(self, World { ..old self, referee: @referee })
+
+  present = @online.map((id, player) => {
+    Presence { player: id, position: player.motion.position, arrival: player.arrival }
+  })
+
+  // A player may have left and joined again since the last tick.
+  @referee.end_encounters(id => @online.get(id) is some(player) and player.arrival is :join)
+  @referee.observe(now, present, (from, to) => @online[from].client.sees(to))
+}
+
+// Whether `peer` has the player as a contact, without being one of the player's own.
+spec fn is_watcher(peer_id: PlayerId, peer: Player, id: PlayerId, player: Player) -> Bool {
+  peer.client.contacts.has(id) and not player.client.contacts.has(peer_id)
+}
+
+// A player's own contacts, and everyone else online who has it as a contact.
+spec fn connection_count(online: Map<PlayerId, Player>, id: PlayerId) -> Int {
+  player = online.get(id) else return 0
+  player.client.contacts.size + online.count((other, peer) => is_watcher(other, peer, id, player))
+}
+
+// For each player, the connections that only the other end chose, if there are any.
+fn count_watchers(online: Map<PlayerId, Player>) -> Map<PlayerId, Int> {
+  claim every id, player in online {
+    player.client.contacts.size + (result.get(id) else 0) == connection_count(online, id)
+  }
+
+  var watchers = Map<PlayerId, Int>()
+  for peer_id, peer in online {
+    invariant every id, player in online {
+      (watchers.get(id) else 0)
+          + _rest.entry_list().count(entry => is_watcher(entry.key, entry.value, id, player))
+        == online.count((other, its) => is_watcher(other, its, id, player))
+    }
+
+    spec before = watchers
+    for contact in peer.client.contacts {
+      invariant every id, player in online {
+        (watchers.get(id) else 0) - (before.get(id) else 0)
+          == if is_watcher(peer_id, peer, id, player) and not _rest.has(id) { 1 } else { 0 }
+      }
+
+      if online.get(contact) is some(watched) and not watched.client.contacts.has(peer_id) {
+        watchers.increment(contact)
+      }
+    }
+  }
+
+  watchers
+}
+
+fn World.count_connections(edit self) {
+  // This is scoring too, so it changes nothing that the clients or the network go by.
+  claim identical(self, World { ..old self, connections: @connections })
 
   // Each player who is online has this tick's connections counted once, and nobody else has any.
   claim @connections.size == old @connections.size
@@ -322,13 +335,6 @@ fn World.keep_score(edit self, now: Tick) {
     }
   }
 
-  present = @online.map((id, player) => {
-    Presence { player: id, position: player.motion.position, arrival: player.arrival }
-  })
-
-  // A player may have left and joined again since the last tick.
-  @referee.end_encounters(id => @online.get(id) is some(player) and player.arrival is :join)
-  @referee.observe(now, present, (from, to) => @online[from].client.sees(to))
   watchers = count_watchers(@online)
   for id, player in @online {
     invariant every other, before in old @connections {
@@ -377,7 +383,8 @@ fn play(plan: Script, seed: Int) -> World {
     }
 
     world.run_clients(now)
-    world.keep_score(now)
+    world.score_encounters(now)
+    world.count_connections()
     if now >= plan.settings.warmup { world.measure_loads(now) }
   }
 
