@@ -1,39 +1,60 @@
 # lookout
 
-Tests whether a crowd of players can find each other with no server that holds their positions. It plays a script of movements, losses and disconnects on a simulated network, and reports late introductions, missed encounters, lost touch and connection counts. Given an upload budget, it also reports who falls behind.
+This program lets a game's publisher test whether a crowd of players can find each other with no server that holds their positions. You write a script of movements, losses and disconnects. The program plays it on a simulated network, where each player's client learns of others only through its neighbors, and reports who met late, who never met, and how many connections it took.
 
-    stet build
-    tmp/main examples/festival.txt --seed 7 --top 3
-    tmp/main examples/crossing.txt --players
+## A first run
+This script is examples/first.txt. Each line begins with the tick at which it happens. By default, a run lasts 100 ticks and a player sees 100 units.
 
-The last of those prints:
+    # Ann and Bob walk toward each other, and Cy stands between them.
+    0 join ann -300 0
+    0 join bob 300 0
+    0 join cy 0 0
+    20 walk ann 5 0
+    20 walk bob -5 0
 
-    5 players, 120 ticks
+    # Dee starts far away, and then drops in beside Cy.
+    0 join dee 0 2000
+    40 teleport dee 0 90
+
+Build the program with `stet build`, and then play the script:
+
+    tmp/main examples/first.txt
+
+It prints this report:
+
+    4 players, 100 ticks
 
     Encounters      total   on time      late    missed mean late
-    by walk             3         3         0         0         -
-    by teleport         2         0         1         1       3.0
+    by walk             5         5         0         0         -
+    by teleport         1         0         1         0       1.0
     by join             0         0         0         0         -
 
     Late introductions: 1
-      tick 50: bob and dee, by teleport, 3 ticks late
+      tick 40: cy and dee, by teleport, 1 tick late
 
-    Missed encounters: 1
-      tick 60: cy and eve, by teleport, in sight for 10 ticks
+    Missed encounters: 0
 
     Lost touch: 0
 
-    Connections per player: mean 1.9, peak 4 (ann)
-    Messages: 1093 sent, 129 lost
-    Searches: 19
+    Connections per player: mean 2.5, peak 3 (ann)
+    Messages: 1124 sent, 0 lost
+    Searches: 9
 
-    ann: mean 2.1, peak 4, ends with cy dee
-    bob: mean 1.8, peak 3, ends with cy
-    cy: mean 2.3, peak 3, ends with ann bob
-    dee: mean 1.3, peak 3, ends with ann
-    eve: mean 2.0, peak 4, ends offline
+Five times, two players walked into sight of each other, and each time both knew of it at once. Nobody could see Dee's teleport coming, so she and Cy found each other a tick late.
 
-An *encounter* is a run of ticks in which two players really are in sight of each other. They're *in touch* at a tick when each, by its own estimate of where the other is, has the other within sight. Being a distant lookout isn't enough. The encounter is *on time* if they're in touch at its first tick, *late* by the ticks until they first are, and *missed* if they never are. Teleports and joins have their own rows, since nobody can see them coming.
+There are two larger scripts in examples/. With no file, the script is read from standard input. The same script and seed give the same report.
+
+| Option | Meaning |
+|-|-|
+| `--players` | Adds a line for each player, such as `cy: mean 2.9, peak 3, ends with ann bob dee` |
+| `--top N` | Shows the worst N in each list. The default is 10 |
+| `--seed N` | Takes the place of the script's `seed` setting |
+| `--budget N` | Takes the place of the script's `budget` setting |
+
+The exit code is 1 for a mistake in the script, 2 for a wrong option or an unreadable file, and 3 if output was lost.
+
+## Reading the report
+An *encounter* is a run of ticks in which two players really are in sight of each other. They're *in touch* at a tick when each, by its own estimate of where the other is, has the other within sight. Knowing of each other from afar isn't enough. The encounter is *on time* if they're in touch at its first tick, *late* by the ticks until they first are, and *missed* if they never are. Teleports and joins have their own rows, since nobody can see them coming.
 
 An encounter is listed under *lost touch* if the two were in touch, and at a later tick of it weren't. Its figure adds up all such ticks, however many gaps there were. It still counts once in the table, as on time or late. Each list has the largest figure first, and `--top` sets how many it shows.
 
@@ -41,15 +62,7 @@ An encounter that began before the `warmup` stays out of the table and the late 
 
 A player's *connections* at a tick are its own contacts, together with every online player who has it as a contact. A peer who is both counts once. Every mean and peak uses that count, but `ends with` and `ends alone` speak only of the contacts that the player chose.
 
-With no file, the script is read from standard input. The same script and seed give the same report. The exit code is 1 for a mistake in the script, 2 for a wrong option or an unreadable file, and 3 if output was lost.
-
-## What a client does
-- It keeps the newest position and course that it has heard for each peer, and assumes that the peer has carried on that way.
-- It connects to everyone it knows within sight, and to a *lookout*, the nearest peer it knows, in each of eight compass sectors. If it has only heard of that peer secondhand, it also keeps a *backup*, the nearest one there that it has heard from directly. A cap on its contacts, described below, may leave out some of those in sight.
-- It greets each contact at every tick. The contact introduces anyone whose path is converging with the client's, and anyone who would be a nearer lookout. A contact who is out of sight may never greet back, so the greeting to it names anyone whose path is converging with its own.
-- It searches when it joins or teleports, when it's alone, and now and then besides. A search starts at the nearest known peer and at a player named by a lobby, which knows only who is online. It's passed from peer to peer toward the client's position, and each of them makes introductions.
-
-These rules are in src/client.stet and src/client/, and src/simulation.stet runs them.
+**One limit can flatter a report.** Being in touch goes by estimates, and a peer's last position is kept until the timeout. So a player who joins again may count as in touch by a position from its last visit, before anyone has heard from it.
 
 ## Scripts
 Each line is a setting or an event, and `#` starts a comment. A line ends with a carriage return, a line feed, or the two in that order. Numbers are whole, and all but the seed are at most a billion. x grows to the east, and y to the north.
@@ -80,9 +93,13 @@ Each line is a setting or an event, and `#` starts a comment. A line ends with a
 
 In `walk`, `teleport`, `disconnect`, `loss` and `budget`, `fan*` names everyone online whose name starts with `fan`.
 
-On one core, 10,000 scattered players take about 45 seconds for 200 ticks. Where everyone sees everyone, the time grows with the cube of their number, and 300 take about 35 seconds for 100 ticks. In a line from north to south it grows with the square, and 40,000 take about a second for each tick.
+## What a client does
+- It keeps the newest position and course that it has heard for each peer, and assumes that the peer has carried on that way.
+- It connects to everyone it knows within sight, and to a *lookout*, the nearest peer it knows, in each of eight compass sectors. If it has only heard of that peer secondhand, it also keeps a *backup*, the nearest one there that it has heard from directly. A cap on its contacts, described below, may leave out some of those in sight.
+- It greets each contact at every tick. The contact introduces anyone whose path is converging with the client's, and anyone who would be a nearer lookout. A contact who is out of sight may never greet back, so the greeting to it names anyone whose path is converging with its own.
+- It searches when it joins or teleports, when it's alone, and now and then besides. A search starts at the nearest known peer and at a player named by a lobby, which knows only who is online. It's passed from peer to peer toward the client's position, and each of them makes introductions.
 
-Players who have left cost no time. A player who is everybody's lookout costs about as much per message as any other, since it arranges its peers by where they are (src/atlas.stet). That saves little if they have many different courses, and the lookahead is long enough for them to cross the whole crowd.
+These rules are in src/client.stet and src/client/, and src/simulation.stet runs them.
 
 ## Capping contacts
 With `contacts N`, a client still chooses its contacts afresh at each tick. If that gives more than N, it leaves out the farthest, by its own estimate, until N remain. Of two equally far, the one who first joined later goes first. The rest keep their order.
@@ -117,7 +134,21 @@ To find how little upload a script can live on, try several budgets on it:
       tmp/main examples/festival.txt --budget $budget --top 0 | grep -E '^(by walk|Lost|Sent|Over)'
     done
 
+## Speed
+On one core, 10,000 scattered players take about 45 seconds for 200 ticks. Where everyone sees everyone, the time grows with the cube of their number, and 300 take about 35 seconds for 100 ticks. In a line from north to south it grows with the square, and 40,000 take about a second for each tick.
+
+Players who have left cost no time. A player who is everybody's lookout costs about as much per message as any other, since it arranges its peers by where they are (src/atlas.stet). That saves little if they have many different courses, and the lookahead is long enough for them to cross the whole crowd.
+
 ## What's proved
+A proof covers every script and every order of messages, where a test covers only the cases that it tries. The three rules of the brief, SPEC.md, are proved:
+1. A client never drops its only live contact in a sector merely for being far away.
+2. An older secondhand position never replaces a newer one.
+3. Every position other than a client's own falls in exactly one sector, even on a boundary.
+
+It's also proved that a client writes an introduction when a neighbor who greets it is about to meet someone it knows, that it keeps to its cap and its budget, and that the score counts each pair in sight once at each tick.
+
+It isn't proved that a whole crowd finds each other. That depends on the script, and it's what a run measures. Reading the script, carrying the messages and printing the report are only tested. The rest of this section, and the next, give the exact limits.
+
 **For one client,** whatever messages it gets and in whatever order. "In sight" and "nearest" go by the client's estimate of where each peer is. "Greets", "is told" and "goes to" speak of the messages that it writes, which may still wait, be replaced or dropped, or get lost.
 - The estimate is where the peer would be by now if it had kept the course in its newest report, sliding along the world's edge if it reached it.
 - Every position but the client's own is in exactly one sector, even on a boundary.
@@ -150,20 +181,22 @@ To find how little upload a script can live on, try several budgets on it:
 - In its turn, a client greets its contacts and answers each message in the inbox that it's given, and all of that is handed to its line. All that leaves the line is handed to the network, which counts no more as sent than the player's budget.
 - No event changes a player's budget but a `budget` event for that player.
 - At each tick, the *referee*, which keeps the score, counts every pair in sight once, and no other pair. It carries on the pair's encounter from the tick before, or else starts one. A player who has just joined starts new ones, and no encounter is dropped. Whether an encounter is by walk, teleport or join is only tested.
-- An encounter is late by the ticks until the two are first in touch, by their clients' estimates.
+- An encounter that began from the warmup on is missed until the two are first in touch, by their clients' estimates, and is then on time, or late by the ticks before that. An earlier one is none of the three.
 - From the warmup on, each tick of an encounter at which the two are out of touch is counted in exactly one figure: late, missed or lost touch. It's lost touch if the encounter began before the warmup. An earlier tick, or one in touch, is counted in none. Choosing the encounters for each list, and printing their figures, is only tested.
 - At each tick that's scored, an online player's connections, whichever end chose them, are counted once in its total and its peak, and an offline player's counts stay as they are.
 - Scoring a tick changes nothing but the score: no client, no message and no random choice.
 
 ## What's only tested
-- What joins those proofs up: that the simulator applies the script, moves the players, runs the clients and scores them in that order, gives the clients and the referee the true positions, carries the messages, and gives each client its inbox and the lobby's pick. Whole runs' encounters, with their causes, and connection counts are compared with a simple model. That model takes from the simulator each tick's contacts, and the reports that each client holds.
-- The rest of the line's rules: the order in which new messages join it, which of them replace others, and that a message leaves as it was written. Those and the waits are compared with a simple model.
-- Which budget a player starts with, that its line is given the timeout and the client's contacts and is told of a disconnect, a budget's figures in the report, and that a budget that's never exceeded leaves the rest of a whole run's report alone.
-- That the clients and the referee are given the script's settings, such as the sight, the cap and the warmup, that players are numbered in the order in which they first joined, and that a cap that's never exceeded leaves a whole run's report alone.
-- Turning the counts into the report: on time, late, missed or lost touch, which encounters the warmup keeps out, the table, the lists and the means.
-- That a busy client, which answers from a shortlist of its peers, writes exactly what it would from all of them. What's proved above holds for it too.
-- Speed: that neither a busy player nor those who have left slow a run down.
-- Reading scripts, the network's losses and delays, the lobby, the crowds' paths, and that a routine search starts when it's due.
-- That the crowd as a whole comes together, and mends itself after losses, blackouts and disconnects. A lookout is the nearest peer that a client *knows*, and on rare occasions it hasn't been told of a nearer one, or of anyone in that sector. Coming together relies on the routine searches, even if nothing is lost.
+- Tests cover what joins those proofs up. The simulator moves the players, applies the script, runs the clients and scores them in that order. It gives the clients and the referee the true positions, carries the messages, and gives each client its inbox and the lobby's pick. Whole runs' encounters, with their causes, and connection counts are compared with a simple model. That model takes from the simulator each tick's contacts, and the reports that each client holds.
+- The rest of the line's rules are compared with a simple model: the order in which new messages join it, which of them replace others, that a message leaves as it was written, and the waits.
+- Tests cover which budget a player starts with, and that its line is given the timeout and the client's contacts and is told of a disconnect. They also cover a budget's figures in the report, and that a budget that's never exceeded leaves the rest of a whole run's report alone.
+- Tests check that the clients and the referee are given the script's settings, such as the sight, the cap and the warmup. They also check that players are numbered in the order in which they first joined, and that a cap that's never exceeded leaves a whole run's report alone.
+- Turning the score into the report's table, lists and means is only tested, and so is leaving the warmup's encounters out of that table.
+- A busy client answers from a shortlist of its peers, and what's proved above holds for it too. That it writes exactly what it would from all of them is only tested.
+- A script compares processor times, to check that neither a busy player nor those who have left slow a run down.
+- Reading scripts, the network's losses and delays, the lobby and the crowds' paths are only tested, and so is that a routine search starts when it's due.
+- Tests check that the crowd as a whole comes together, and mends itself after losses, blackouts and disconnects. A lookout is the nearest peer that a client *knows*, and on rare occasions it hasn't been told of a nearer one, or of anyone in that sector. Coming together relies on the routine searches, even if nothing is lost.
 
 Overflow and indexes outside the client, and that a client's clock never runs backward, are checked at run time where they aren't proved safe.
+
+`stet prove` checks the proofs, and `stet test --scripts` runs the tests. A module's tests are beside it in src/. Tests of whole runs are in src/runs/, with a file for each group of rules, and the scripts in test/ try the built program.

@@ -10,10 +10,22 @@ pub fn with_tool(scene: fn()) {
 
 // Options and the report
 
-test "the example's report" with scenarios {
+test "the crossing example's report" with scenarios {
   with_tool(() => {
     expect run_command("in --players") == CommandResult { stdout: saved_report("crossing") }
   })
+}
+
+const readme: [u8] = embed "../README.md"
+const first: [u8] = embed "../examples/first.txt"
+
+fn indented(text: Str) -> Text {
+  text.lines().map(line => if line.is_empty() { "\n" } else { "    {line}\n" }).join("")
+}
+
+test "README.md shows the first example, and the report that it gives" with scenarios {
+  text = first.utf8_lossy()
+  expect readme.contains(indented(text)) and readme.contains(indented(report_for("", text)))
 }
 
 test "a seed repeats a run, and --seed overrides the script's" with scenarios {
