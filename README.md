@@ -62,7 +62,7 @@ An encounter that began before the `warmup` stays out of the table and the late 
 
 A player's *connections* at a tick are its own contacts, together with every online player who has it as a contact. A peer who is both counts once. Every mean and peak uses that count, but `ends with` and `ends alone` speak only of the contacts that the player chose.
 
-**One limit can flatter a report.** Being in touch goes by estimates, and a peer's last position is kept until the timeout. So a player who joins again may count as in touch by a position from its last visit, before anyone has heard from it.
+**Being in touch has a limit.** It goes by estimates, and a peer's last position is kept until the timeout. So a player who joins again may count as in touch by a position from its last visit, before anyone has heard from it.
 
 ## Scripts
 Each line is a setting or an event, and `#` starts a comment. A line ends with a carriage return, a line feed, or the two in that order. Numbers are whole, and all but the seed are at most a billion. x grows to the east, and y to the north.
